@@ -1,0 +1,29 @@
+test "the Sun gives the years that the planets have" {
+  star = Star(1.0, 1.0)
+  expect star.year_at(au) == 1.0
+  expect (star.year_at(387_098) - 0.2408).abs() < 0.001
+  expect (star.year_at(5_203_000) - 11.86).abs() < 0.01
+}
+
+test "TRAPPIST-1 gives its planet e the measured year and temperature" {
+  star = Star(0.0898, 0.000553)
+  expect (star.year_at(29_250) * 365.25 - 6.10).abs() < 0.01
+  expect (star.temperature_at(29_250) - 249.7).abs() < 0.5
+}
+
+test "four times the light moves the frost line twice as far out" {
+  expect Star(1.0, 1.0).frost_line() == 2_700_000.0
+  expect Star(1.0, 4.0).frost_line() == 5_400_000.0
+  expect Star(1.0, 0.0).frost_line() == 0.0
+}
+
+test "impossible stars are refused" {
+  expect Star(each(0.0, -1.0, 1e-13, 3004.0, F64.nan(), F64.infinity()), 1.0) fails :bad_mass(_)
+  expect Star(1.0, each(-0.1, F64.nan(), F64.infinity())) fails :bad_brightness(_)
+}
+
+test "any star has finite years and temperatures" (mass: F64, brightness: F64, radius: Distance) {
+  star = Star(mass, brightness) catch _ { return }
+  expect star.year_at(radius).is_finite() and star.year_at(radius) > 0.0
+  expect star.temperature_at(radius).is_finite()
+}

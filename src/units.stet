@@ -1,0 +1,20 @@
+// Masses and distances are whole numbers, so that sums and comparisons are exact.
+
+// The Earth's mass. The unit is a millionth of it, which is about a 200 km asteroid.
+pub const earth = 1_000_000
+
+// The Sun's mass.
+pub const sun = 332_946 * earth
+
+// The distance from the Earth to the Sun. The unit is a millionth of it, which is about 150 km.
+pub const au = 1_000_000
+
+// About 3,000 Suns and 16 light years. These limits keep the spacing rules within 128 bits.
+pub const max_mass = 1_000_000_000 * earth
+pub const max_distance = 1_000_000 * au
+
+pub type Mass = Int where 0 <= it <= max_mass
+pub type Distance = Int where 1 <= it <= max_distance
+
+pub fn in_earths(mass: Int) -> F64 { F64(mass) / F64(earth) }
+pub fn in_au(distance: Int) -> F64 { F64(distance) / F64(au) }
