@@ -4,10 +4,9 @@ pub module
 
 must only panic explicitly
 
+import ./src/disk
 import ./src/star
 import ./src/units
-
-pub type StarMass = star.StarMass
 
 // Masses and distances are whole millionths of these, as in `5 * earth` or `au / 4`.
 pub const earth = units.earth
@@ -17,7 +16,12 @@ pub type Mass = units.Mass
 pub type Distance = units.Distance
 
 pub type Star = star.Star
+pub type StarMass = star.StarMass
 pub type StarError = star.StarError
+
+pub type Ring = disk.Ring
+pub type DustDisk = disk.DustDisk
+pub type DiskError = disk.DiskError
 
 // Converts a mass in whole units to Earth masses.
 pub fn in_earths(mass: Int) -> F64 { units.in_earths(mass) }

@@ -1,0 +1,135 @@
+// The rings of dust and gas around a young star.
+import ./units { Distance, Mass, max_mass }
+
+// A ring covers the distances from `inner` up to, but not including, `outer`.
+pub data Ring { inner: Distance, outer: Distance, dust: Mass, gas: Mass }
+
+// A range of distances in whole units, including both ends.
+pub data Band { inner: Int, outer: Int }
+
+// What a ring's dust turns out to be when it's gathered.
+pub data Solids { rock: Mass, ice: Mass }
+
+pub type DustDisk {
+  pub readonly rings: List<Ring>,
+  pub readonly dust: Mass,
+  pub readonly gas: Mass,
+}
+  claim @dust == @rings.sum(ring => ring.dust) and @gas == @rings.sum(ring => ring.gas)
+  claim @dust + @gas <= max_mass
+  claim are_in_order(@rings)
+
+// A number is a ring's position in the list that was given.
+pub type DiskError = no_width(Int) | out_of_order(Int) | too_heavy
+
+pub DiskError is Shown {
+  fn text(self) -> Text {
+    match self {
+      :no_width(at) => "ring {at} doesn't end farther out than it starts"
+      :out_of_order(at) => "ring {at} starts before the previous ring ends"
+      :too_heavy => "a disk's dust and gas can't add up to more than {max_mass} units"
+    }
+  }
+}
+
+// Makes a disk from rings that are listed from the star outward. There may be gaps between them.
+pub fn DustDisk.new(take rings: List<Ring>) -> DustDisk fails DiskError {
+  claim if succeeds { result.rings == old rings }
+
+  var dust = 0, gas = 0
+  for at, ring in rings {
+    invariant dust == rings[..at].sum(each => each.dust)
+      and gas == rings[..at].sum(each => each.gas)
+    invariant dust >= 0 and gas >= 0 and dust + gas <= max_mass
+    invariant are_in_order(rings[..at])
+
+    if ring.outer <= ring.inner { fail :no_width(at) }
+    if at > 0 and ring.inner < rings[at - 1].outer { fail :out_of_order(at) }
+    dust += ring.dust
+    gas += ring.gas
+    if dust + gas > max_mass { fail :too_heavy }
+  }
+
+  DustDisk { rings, dust, gas }
+}
+
+pub fn DustDisk.mass(self) -> Mass { @dust + @gas }
+
+// Empties the dust from each ring that the band touches. Half the dust of a ring beyond the frost
+// line is ice.
+internal fn DustDisk.take_dust(edit self, band: Band, frost_line: F64) -> Solids {
+  claim @dust + result.rock + result.ice == old @dust
+  claim @gas == old @gas
+  claim @rings.size == old @rings.size
+  claim every at, ring in old @rings {
+    @rings[at] == if touches(band, ring) { Ring { ..ring, dust: 0 } } else { ring }
+  }
+
+  var rock = 0, ice = 0
+  (first, end) = @touched_by(band)
+  for at in first..end {
+    invariant rock >= 0 and ice >= 0 and @rings.size == old @rings.size
+    invariant @rings.sum(ring => ring.dust) + rock + ice == @dust
+    invariant @rings.sum(ring => ring.gas) == @gas
+    invariant every i, ring in old @rings {
+      @rings[i] == if first <= i < at { Ring { ..ring, dust: 0 } } else { ring }
+    }
+
+    dust = @rings[at].dust
+    frozen = if F64(@rings[at].inner) >= frost_line { dust / 2 } else { 0 }
+    ice += frozen
+    rock += dust - frozen
+    @rings[at].dust = 0
+  }
+
+  @dust -= rock + ice
+  Solids { rock, ice }
+}
+
+// Takes up to `limit` of gas from the rings that the band touches, from the innermost outward.
+internal fn DustDisk.take_gas(edit self, band: Band, limit: Mass) -> Mass {
+  claim @gas + result == old @gas and result <= limit
+  claim @dust == old @dust
+  claim @rings.size == old @rings.size
+  claim every at, ring in old @rings {
+    @rings[at] == if touches(band, ring) { Ring { ..ring, gas: @rings[at].gas } } else { ring }
+  }
+
+  var taken = 0
+  (first, end) = @touched_by(band)
+  for at in first..end {
+    invariant 0 <= taken <= limit and @rings.size == old @rings.size
+    invariant @rings.sum(ring => ring.gas) + taken == @gas
+    invariant @rings.sum(ring => ring.dust) == @dust
+    invariant every i, ring in old @rings {
+      @rings[i] == if first <= i < at { Ring { ..ring, gas: @rings[i].gas } } else { ring }
+    }
+
+    share = min(@rings[at].gas, limit - taken)
+    @rings[at].gas -= share
+    taken += share
+  }
+
+  @gas -= taken
+  taken
+}
+
+// Returns the position of the first ring that the band touches, and the position after the last.
+fn DustDisk.touched_by(self, band: Band) -> (Size, Size) {
+  claim result.1 <= @rings.size
+  claim every at, ring in @rings { touches(band, ring) == (result.0 <= at < result.1) }
+
+  first = @rings.partition_point(ring => ring.outer <= band.inner)
+  end = @rings.partition_point(ring => ring.inner <= band.outer)
+  (first, end)
+}
+
+pub spec fn touches(band: Band, ring: Ring) -> Bool {
+  ring.inner <= band.outer and band.inner < ring.outer
+}
+
+spec fn are_in_order(rings: [Ring]) -> Bool {
+  every i, ring in rings {
+    ring.inner < ring.outer and every j in 0..i { rings[j].outer <= ring.inner }
+  }
+}

@@ -1,0 +1,42 @@
+fn ring(inner: Distance, outer: Distance) -> Ring { Ring { inner, outer, dust: 11, gas: 100 } }
+
+fn four_rings() -> DustDisk {
+  DustDisk([ring(10, 20), ring(20, 30), ring(30, 40), ring(50, 60)])
+}
+
+test "a disk adds up its rings" {
+  disk = four_rings()
+  expect disk.dust == 44 and disk.gas == 400 and disk.mass() == 444
+  expect DustDisk([]).mass() == 0
+}
+
+test "rings that are empty, overlap or weigh too much are refused" {
+  expect DustDisk([ring(10, 20), ring(30, each(29, 30))]) fails :no_width(1)
+  expect DustDisk([ring(10, 20), ring(each(1, 19), 30)]) fails :out_of_order(1)
+
+  heaviest = Ring { inner: 1, outer: 2, dust: max_mass - 1, gas: 1 }
+  expect DustDisk([heaviest]).mass() == max_mass
+  expect DustDisk([heaviest, Ring { inner: 2, outer: 3, dust: 0, gas: 1 }]) fails :too_heavy
+}
+
+test "a band takes the dust of the rings that it touches, and no others" {
+  var disk = four_rings()
+  expect disk.take_dust(Band { inner: 20, outer: 30 }, 99.0) == Solids { rock: 22, ice: 0 }
+  expect disk.rings.map(each => each.dust) == [11, 0, 0, 11]
+  expect disk.take_dust(Band { inner: 40, outer: 49 }, 99.0) == Solids { rock: 0, ice: 0 }
+  expect disk.gas == 400
+}
+
+test "dust beyond the frost line is half ice, and an odd unit is rock" {
+  var disk = four_rings()
+  expect disk.take_dust(Band { inner: 0, outer: 99 }, 30.0) == Solids { rock: 34, ice: 10 }
+}
+
+test "gas is taken up to a limit" {
+  var disk = four_rings()
+  band = Band { inner: 25, outer: 35 }
+  expect disk.take_gas(band, 130) == 130
+  expect disk.rings.map(each => each.gas) == [100, 0, 70, 100]
+  expect disk.take_gas(band, 130) == 70
+  expect disk.dust == 44
+}
