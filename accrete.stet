@@ -5,6 +5,7 @@ pub module
 must only panic explicitly
 
 import ./src/disk
+import ./src/profile
 import ./src/star
 import ./src/units
 
@@ -22,6 +23,10 @@ pub type StarError = star.StarError
 pub type Ring = disk.Ring
 pub type DustDisk = disk.DustDisk
 pub type DiskError = disk.DiskError
+
+pub type Profile = profile.Profile
+pub type RingCount = profile.RingCount
+pub type ProfileError = profile.ProfileError
 
 // Converts a mass in whole units to Earth masses.
 pub fn in_earths(mass: Int) -> F64 { units.in_earths(mass) }

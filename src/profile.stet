@@ -1,0 +1,128 @@
+// Spreads dust and gas over rings, from a short description of a disk.
+import ./disk { DustDisk, Ring }
+import ./star { Star }
+import ./units { Distance, Mass, au, earth, max_mass, sun }
+
+const default_ring_count = 1000
+
+pub type RingCount = Size where it >= 1
+
+pub data Profile {
+  inner: Distance,
+  outer: Distance,
+  // These are the totals for the whole disk.
+  dust: Mass,
+  gas: Mass,
+  // The mass on each unit of area goes as the distance to the power of minus this.
+  falloff: F64 = 1.5,
+  // More rings give belts finer edges, and take longer to sweep.
+  ring_count: RingCount = default_ring_count,
+}
+
+pub type ProfileError = too_narrow | too_heavy | bad_falloff(F64)
+
+pub ProfileError is Shown {
+  fn text(self) -> Text {
+    match self {
+      :too_narrow => "a profile's outer edge must be at least ring_count units past its inner edge"
+      :too_heavy => "a profile's dust and gas can't add up to more than {max_mass} units"
+      :bad_falloff(falloff) => "a profile's falloff must be finite, not {falloff}"
+    }
+  }
+}
+
+// A disk like the one that made our planets, scaled to the star's mass.
+pub fn Profile.typical(star: Star) -> Profile {
+  // The smallest stars would otherwise leave no room for the rings.
+  inner = max(scaled(au * 3 / 10, star), 1)
+  Profile {
+    inner,
+    outer: max(scaled(45 * au, star), inner + default_ring_count),
+    dust: scaled(70 * earth, star),
+    gas: scaled(3000 * earth, star),
+  }
+}
+
+fn scaled(amount: Int, star: Star) -> Int {
+  require 0 <= amount <= sun
+
+  Int(i128(amount) * star.mass / sun)
+}
+
+// Makes the disk. Each ring is wider than the last by the same factor, and beyond the star's frost
+// line a ring gets twice the dust, since ice adds to the rock there.
+pub fn Profile.spread(self, star: Star) -> DustDisk fails ProfileError {
+  claim fails
+    == (@outer - @inner < @ring_count or @dust + @gas > max_mass or not @falloff.is_finite())
+
+  claim if succeeds { result.dust == @dust and result.gas == @gas }
+
+  if @outer - @inner < @ring_count { fail :too_narrow }
+  if @dust + @gas > max_mass { fail :too_heavy }
+  if not @falloff.is_finite() { fail :bad_falloff(@falloff) }
+
+  edges = ring_edges(@inner, @outer, @ring_count)
+  gas_weights = List.filled_by(@ring_count, at => @weight(edges[at], edges[at + 1]))
+  dust_weights = List.filled_by(@ring_count, at => {
+    gas_weights[at] * if F64(edges[at]) >= star.frost_line() { 2.0 } else { 1.0 }
+  })
+
+  dust = share_out(@dust, dust_weights)
+  gas = share_out(@gas, gas_weights)
+  rings = List.filled_by(@ring_count, at => {
+    Ring { inner: edges[at], outer: edges[at + 1], dust: dust[at], gas: gas[at] }
+  })
+
+  DustDisk(rings) catch e { panic("a profile's rings make a valid disk, but {e}") }
+}
+
+// Returns the count + 1 distances at which rings begin and end.
+fn ring_edges(inner: Distance, outer: Distance, count: RingCount) -> List<Distance> {
+  require outer - inner >= count
+  claim result.size == count + 1
+
+  ratio = F64(outer) / F64(inner)
+  var edges: List<Distance> = [inner], edge: Int = inner
+  for at in 1..count {
+    invariant edges.size == at and inner <= edge <= outer - (count - at) - 1
+
+    // Where the ideal rings would be thinner than a unit, each one still gets a unit.
+    ideal = F64(inner) * ratio.pow(F64(at) / F64(count))
+    edge = ideal.round().to_int_clamped(edge + 1, outer - (count - at))
+    edges.push(edge)
+  }
+
+  edges.push(outer)
+  edges
+}
+
+// Returns a ring's area times its density. The density is relative to that of the densest ring, so
+// that no falloff can make it overflow, or make it vanish from all the rings.
+fn Profile.weight(self, inner: Distance, outer: Distance) -> F64 {
+  area = F64(outer - inner) * F64(outer + inner)
+  relative = if @falloff >= 0.0 { F64(inner) / F64(@inner) } else { F64(outer) / F64(@outer) }
+  area * relative.pow(-@falloff)
+}
+
+// Divides a total in proportion to the weights. It rounds the running total and not each share, so
+// the errors don't pile up.
+fn share_out(total: Mass, weights: [F64]) -> List<Mass> {
+  require weights.size >= 1
+  claim result.size == weights.size and result.sum() == total
+
+  whole = weights.sum()
+  var shares = List<Mass>(), given = 0, weight_so_far = 0.0
+  for at in 0..weights.size - 1 {
+    invariant shares.size == at and shares.sum() == given and 0 <= given <= total
+
+    weight_so_far += weights[at]
+    due = (weight_so_far / whole * F64(total)).round().to_int(given, total)
+      else panic("the weights are finite, not negative and not all 0")
+
+    shares.push(due - given)
+    given = due
+  }
+
+  shares.push(total - given)
+  shares
+}

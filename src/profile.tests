@@ -1,0 +1,50 @@
+const dark = Star(1.0, 0.0) catch _ { panic("a valid star") }
+
+test "rings widen by a steady factor, and a falloff of 2 fills them equally" {
+  profile = Profile { inner: 100, outer: 800, dust: 30, gas: 300, falloff: 2.0, ring_count: 3 }
+  expect profile.spread(dark).rings == [
+    Ring { inner: 100, outer: 200, dust: 10, gas: 100 },
+    Ring { inner: 200, outer: 400, dust: 10, gas: 100 },
+    Ring { inner: 400, outer: 800, dust: 10, gas: 100 },
+  ]
+}
+
+test "a falloff of 0 fills rings by their area" {
+  profile = Profile { inner: 100, outer: 400, dust: 15, gas: 0, falloff: 0.0, ring_count: 2 }
+  expect profile.spread(dark).rings.map(ring => ring.dust) == [3, 12]
+}
+
+test "there's twice the dust beyond the frost line, and no more gas" {
+  profile = Profile { inner: au, outer: 9 * au, dust: 30, gas: 30, falloff: 2.0, ring_count: 2 }
+  rings = profile.spread(Star(1.0, 1.0)).rings
+  expect rings.map(ring => (ring.dust, ring.gas)) == [(10, 15), (20, 15)]
+}
+
+test "impossible profiles are refused" {
+  good = Profile { inner: 10, outer: 1010, dust: 1, gas: 1 }
+  expect good.spread(dark).rings.all(ring => ring.outer == ring.inner + 1)
+  expect Profile { ..good, outer: each(1, 10, 1009) }.spread(dark) fails :too_narrow
+  expect Profile { ..good, gas: max_mass }.spread(dark) fails :too_heavy
+  expect Profile { ..good, falloff: each(F64.nan(), F64.infinity()) }.spread(
+    dark
+  ) fails :bad_falloff(_)
+}
+
+test "an extreme falloff puts everything at one edge" {
+  profile = Profile { inner: 1, outer: 1_000_000 * au, dust: max_mass, gas: 0 }
+  expect Profile { ..profile, falloff: 1e308 }.spread(dark).rings[0].dust == max_mass
+  expect Profile { ..profile, falloff: -1e308 }.spread(dark).rings[999].dust == max_mass
+}
+
+test "every star has a typical disk" {
+  star = Star(each(3.1e-12, 0.08, 1.0, 150.0, 3003.0), each(0.0, 1.0, 1e300))
+  expect Profile.typical(star).spread(star).rings.size == 1000
+}
+
+test "any profile is refused, or covered edge to edge" (profile: Profile, extra_rings: u8) {
+  ring_count = 1 + Int(extra_rings)
+  disk = Profile { ..profile, ring_count }.spread(Star(1.0, 1.0)) catch _ { return }
+  expect disk.rings.size == ring_count
+  expect disk.rings[0].inner == profile.inner and disk.rings[ring_count - 1].outer == profile.outer
+  for at in 1..ring_count { expect disk.rings[at].inner == disk.rings[at - 1].outer }
+}
