@@ -5,6 +5,8 @@ pub module
 must only panic explicitly
 
 import ./src/disk
+import ./src/orbit
+import ./src/planet
 import ./src/profile
 import ./src/star
 import ./src/units
@@ -27,6 +29,10 @@ pub type DiskError = disk.DiskError
 pub type Profile = profile.Profile
 pub type RingCount = profile.RingCount
 pub type ProfileError = profile.ProfileError
+
+pub type Planet = planet.Planet
+pub type Orbit = orbit.Orbit
+pub type Eccentricity = orbit.Eccentricity
 
 // Converts a mass in whole units to Earth masses.
 pub fn in_earths(mass: Int) -> F64 { units.in_earths(mass) }

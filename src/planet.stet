@@ -1,0 +1,87 @@
+// A body that grows from a seed by sweeping the disk.
+import ./disk { Band, DustDisk, touches }
+import ./orbit { Orbit }
+import ./star { Star }
+import ./units { Mass, earth, max_distance, max_mass }
+
+// Dust has slightly eccentric orbits of its own, so even a seed with no mass meets the dust that's
+// within this fraction of its distance.
+const dust_wander = 0.08
+
+pub type Planet {
+  star: Star,
+  // Which seed this grew from, counting from 0 in the order that they were dropped.
+  pub readonly seed: Int,
+  pub readonly orbit: Orbit,
+  pub readonly rock: Mass = 0,
+  pub readonly ice: Mass = 0,
+  pub readonly gas: Mass = 0,
+}
+  claim @rock + @ice + @gas <= max_mass
+
+// A seed has no mass of its own, so all that a planet has came from the disk.
+internal fn Planet.from_seed(star: Star, seed: Int, orbit: Orbit) -> Planet {
+  Planet { star, seed, orbit }
+}
+
+pub fn Planet.dust(self) -> Mass { @rock + @ice }
+pub fn Planet.mass(self) -> Mass { @rock + @ice + @gas }
+
+// The distances from which the planet gathers. As in Dole's model, its pull extends its orbit by
+// the fourth root of its share of the star's mass.
+internal fn Planet.reach(self) -> Band {
+  pull = (F64(@mass()) / F64(@star.mass)).sqrt().sqrt()
+
+  // No ring lies farther away than max_distance.
+  margin = (F64(@orbit.radius) * (dust_wander + pull)).to_int_clamped(0, max_distance)
+  Band { inner: @orbit.nearest() - margin, outer: @orbit.farthest() + margin }
+}
+
+// Gathers what's within reach, again and again as the reach widens, until there's no more to gain.
+internal fn Planet.sweep(edit self, edit disk: DustDisk, critical_mass: Mass) {
+  proved require @mass() + disk.mass() <= max_mass
+  claim terminates
+  claim @dust() + disk.dust == (old self).dust() + old disk.dust and disk.dust <= old disk.dust
+  claim @gas + disk.gas == old @gas + old disk.gas and disk.gas <= old disk.gas
+  claim @gas == old @gas or @dust() > critical_mass
+  claim every ring in disk.rings {
+    if touches(@reach(), ring) { ring.dust == 0 }
+  }
+
+  claim @orbit == old @orbit
+
+  loop {
+    invariant @dust() + disk.dust == (old self).dust() + old disk.dust
+      and disk.dust <= old disk.dust
+    invariant @gas + disk.gas == old @gas + old disk.gas and disk.gas <= old disk.gas
+    invariant @gas == old @gas or @dust() > critical_mass
+    decreases disk.dust + disk.gas
+
+    mass_before = @mass()
+    band = @reach()
+    solids = disk.take_dust(band, @star.frost_line())
+    @rock += solids.rock
+    @ice += solids.ice
+    @gather_gas(edit disk, band, critical_mass)
+    if @mass() == mass_before { return }
+  }
+}
+
+// This is the only place where gas leaves the disk.
+fn Planet.gather_gas(edit self, edit disk: DustDisk, band: Band, critical_mass: Mass) {
+  proved require @mass() + disk.mass() <= max_mass
+  claim if @dust() <= critical_mass { @gas == old @gas and disk.rings == old disk.rings }
+
+  capacity = gas_capacity(@dust(), critical_mass)
+  if @gas < capacity { @gas += disk.take_gas(band, capacity - @gas) }
+}
+
+// The most gas that a body with this much dust can hold. It grows with the square of the dust above
+// the critical mass, so that a small excess makes a Neptune and a large one makes a Jupiter.
+fn gas_capacity(dust: Mass, critical_mass: Mass) -> Mass {
+  claim (result > 0) == (dust > critical_mass)
+
+  if dust <= critical_mass { return 0 }
+  excess: i128 = dust - critical_mass
+  Int(min(excess * excess / earth + 1, max_mass))
+}

@@ -1,0 +1,47 @@
+import ./disk { Ring }
+import ./units { Distance, au }
+
+// An orbit of 1 AU around the Sun, whose seed reaches from 0.92 to 1.08 AU.
+fn seed() -> Planet { Planet.from_seed(Star(1.0, 1.0), 0, Orbit { radius: au }) }
+
+fn ring(inner: Distance, dust: Mass, gas: Mass = 0) -> Ring {
+  Ring { inner, outer: inner + 1000, dust, gas }
+}
+
+test "a seed reaches a little past both ends of its orbit" {
+  expect seed().reach() == Band { inner: 920_000, outer: 1_080_000 }
+  expect Planet { ..seed(), orbit: Orbit { radius: au, eccentricity: 250 } }.reach()
+    == Band { inner: 670_000, outer: 1_330_000 }
+}
+
+test "the reach widens as the body grows, until it finds nothing new" {
+  // One Earth reaches 1.1216 AU, and two reach 1.1295 AU.
+  var disk =
+    DustDisk([ring(au, earth), ring(1_120_000, earth), ring(1_128_000, 7), ring(1_130_000, earth)])
+
+  var planet = seed()
+  planet.sweep(edit disk, 5 * earth)
+  expect planet.rock == 2 * earth + 7
+  expect disk.rings.map(each => each.dust) == [0, 0, 0, earth]
+}
+
+test "a body at the critical mass collects no gas, and one a unit above it does" {
+  (dust, gas) = each((5 * earth, 0), (5 * earth + 1, 1), (8 * earth, 9 * earth + 1))
+  var disk = DustDisk([ring(au, dust, 100 * earth)]), planet = seed()
+  planet.sweep(edit disk, 5 * earth)
+  expect planet.gas == gas and disk.gas == 100 * earth - gas
+}
+
+test "gas widens the reach too" {
+  // Twenty Earths reach 1.168 AU, and with 100 more of gas they reach 1.218 AU.
+  var disk = DustDisk([ring(au, 20 * earth, 100 * earth), ring(1_200_000, earth)]), planet = seed()
+  planet.sweep(edit disk, 5 * earth)
+  expect planet.mass() == 121 * earth and disk.mass() == 0
+}
+
+test "a body far heavier than its star takes everything" {
+  var disk = DustDisk([ring(1, 5), ring(au, max_mass - 10), ring(100 * au, 0, 5)])
+  var planet = Planet.from_seed(Star(1e-11, 1.0), 0, Orbit { radius: au })
+  planet.sweep(edit disk, 0)
+  expect planet.mass() == max_mass
+}
