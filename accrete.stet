@@ -8,6 +8,7 @@ import ./src/disk
 import ./src/orbit
 import ./src/planet
 import ./src/profile
+import ./src/spacing
 import ./src/star
 import ./src/units
 
@@ -31,8 +32,13 @@ pub type RingCount = profile.RingCount
 pub type ProfileError = profile.ProfileError
 
 pub type Planet = planet.Planet
+pub type Body = planet.Body
 pub type Orbit = orbit.Orbit
 pub type Eccentricity = orbit.Eccentricity
+
+pub type Spacing = spacing.Spacing
+pub type HillRadii = spacing.HillRadii
+pub type Percent = spacing.Percent
 
 // Converts a mass in whole units to Earth masses.
 pub fn in_earths(mass: Int) -> F64 { units.in_earths(mass) }

@@ -8,6 +8,9 @@ import ./units { Mass, earth, max_distance, max_mass }
 // within this fraction of its distance.
 const dust_wander = 0.08
 
+// A planet as it was at one moment.
+pub data Body { seed: Int, orbit: Orbit, mass: Mass }
+
 pub type Planet {
   star: Star,
   // Which seed this grew from, counting from 0 in the order that they were dropped.
@@ -26,6 +29,7 @@ internal fn Planet.from_seed(star: Star, seed: Int, orbit: Orbit) -> Planet {
 
 pub fn Planet.dust(self) -> Mass { @rock + @ice }
 pub fn Planet.mass(self) -> Mass { @rock + @ice + @gas }
+internal fn Planet.body(self) -> Body { Body { seed: @seed, orbit: @orbit, mass: @mass() } }
 
 // The distances from which the planet gathers. As in Dole's model, its pull extends its orbit by
 // the fourth root of its share of the star's mass.
