@@ -33,6 +33,7 @@ pub type ProfileError = profile.ProfileError
 
 pub type Planet = planet.Planet
 pub type Body = planet.Body
+pub type Collision = planet.Collision
 pub type Orbit = orbit.Orbit
 pub type Eccentricity = orbit.Eccentricity
 

@@ -1,5 +1,5 @@
 // The size and shape of an orbit. All orbits lie in the disk's plane.
-import ./units { Distance, Mass }
+import ./units { Distance, Mass, max_distance }
 
 // In thousandths, where 0 is a circle.
 pub type Eccentricity = Int where 0 <= it < 1000
@@ -12,3 +12,21 @@ pub fn Orbit.nearest(self) -> Int { @radius * (1000 - @eccentricity) / 1000 }
 
 // The farthest that the orbit goes from the star, rounded up.
 pub fn Orbit.farthest(self) -> Int { (@radius * (1000 + @eccentricity)).ceil_div(1000) }
+
+// The orbit that two bodies share once they've merged, which is the mean of theirs by mass.
+internal fn Orbit.merged(self, mass: Mass, other: Orbit, other_mass: Mass) -> Orbit {
+  require mass + other_mass > 0
+  claim min(@radius, other.radius) <= result.radius <= max(@radius, other.radius)
+
+  Orbit {
+    radius: weighted_mean(@radius, mass, other.radius, other_mass),
+    eccentricity: weighted_mean(@eccentricity, mass, other.eccentricity, other_mass),
+  }
+}
+
+fn weighted_mean(a: Int, a_mass: Mass, b: Int, b_mass: Mass) -> Int {
+  require a_mass + b_mass > 0, 0 <= a <= max_distance, 0 <= b <= max_distance
+  claim min(a, b) <= result <= max(a, b)
+
+  Int((i128(a) * a_mass + i128(b) * b_mass) / (a_mass + b_mass))
+}

@@ -11,6 +11,10 @@ const dust_wander = 0.08
 // A planet as it was at one moment.
 pub data Body { seed: Int, orbit: Orbit, mass: Mass }
 
+// Two bodies just before they merged. `during_seed` is the seed whose drop led to it, and the
+// merged body kept the survivor's seed number.
+pub data Collision { during_seed: Int, survivor: Body, absorbed: Body }
+
 pub type Planet {
   star: Star,
   // Which seed this grew from, counting from 0 in the order that they were dropped.
@@ -19,6 +23,8 @@ pub type Planet {
   pub readonly rock: Mass = 0,
   pub readonly ice: Mass = 0,
   pub readonly gas: Mass = 0,
+  // All the collisions that built it, oldest first, including those that built what it absorbed.
+  pub readonly collisions: List<Collision> = [],
 }
   claim @rock + @ice + @gas <= max_mass
 
@@ -52,7 +58,7 @@ internal fn Planet.sweep(edit self, edit disk: DustDisk, critical_mass: Mass) {
     if touches(@reach(), ring) { ring.dust == 0 }
   }
 
-  claim @orbit == old @orbit
+  claim @orbit == old @orbit and @collisions == old @collisions
 
   loop {
     invariant @dust() + disk.dust == (old self).dust() + old disk.dust
@@ -88,4 +94,28 @@ fn gas_capacity(dust: Mass, critical_mass: Mass) -> Mass {
   if dust <= critical_mass { return 0 }
   excess: i128 = dust - critical_mass
   Int(min(excess * excess / earth + 1, max_mass))
+}
+
+// Joins two planets. The heavier one survives, or the older one if they weigh the same.
+internal fn merge(take a: Planet, take b: Planet, during_seed: Int) -> Planet {
+  proved require 0 < a.mass() + b.mass() <= max_mass
+  claim result.rock == old a.rock + old b.rock and result.ice == old a.ice + old b.ice
+  claim result.gas == old a.gas + old b.gas
+  claim result.collisions.size == old a.collisions.size + old b.collisions.size + 1
+
+  a_survives = a.mass() > b.mass() or (a.mass() == b.mass() and a.seed < b.seed)
+  (survivor, absorbed) = if a_survives { (a.body(), b.body()) } else { (b.body(), a.body()) }
+
+  var collisions = a.collisions + b.collisions
+  collisions.sort_by(collision => collision.during_seed)
+  collisions.push(Collision { during_seed, survivor, absorbed })
+  Planet {
+    star: a.star,
+    seed: survivor.seed,
+    orbit: a.orbit.merged(a.mass(), b.orbit, b.mass()),
+    rock: a.rock + b.rock,
+    ice: a.ice + b.ice,
+    gas: a.gas + b.gas,
+    collisions,
+  }
 }

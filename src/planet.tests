@@ -45,3 +45,28 @@ test "a body far heavier than its star takes everything" {
   planet.sweep(edit disk, 0)
   expect planet.mass() == max_mass
 }
+
+fn rocky(number: Int, rock: Mass) -> Planet { Planet { ..seed(), seed: number, rock } }
+
+test "a merged planet has all of both, on an orbit nearer the heavier one's" {
+  light = Planet { ..rocky(0, 5), ice: 5, orbit: Orbit { radius: 1000, eccentricity: 200 } }
+  heavy = Planet { ..rocky(1, 20), gas: 10, orbit: Orbit { radius: 2000 } }
+  merged = if each(true, false) { merge(light, heavy, 1) } else { merge(heavy, light, 1) }
+  expect (merged.seed, merged.rock, merged.ice, merged.gas) == (1, 25, 5, 10)
+  expect merged.orbit == Orbit { radius: 1750, eccentricity: 50 }
+  expect merged.collisions
+    == [Collision { during_seed: 1, survivor: heavy.body(), absorbed: light.body() }]
+}
+
+test "of two equal planets, the older survives" {
+  expect merge(rocky(3, 9), rocky(4, 9), 4).seed == 3
+  expect merge(rocky(4, 9), rocky(3, 9), 4).seed == 3
+}
+
+test "a merged planet keeps both histories, oldest first" {
+  first = merge(merge(rocky(0, 9), rocky(1, 1), 1), rocky(4, 1), 4)
+  second = merge(rocky(2, 5), rocky(3, 1), 3)
+  history = merge(second, first, 5).collisions
+  expect history.map(each => (each.during_seed, each.survivor.seed, each.absorbed.seed))
+    == [(1, 0, 1), (3, 2, 3), (4, 0, 4), (5, 0, 2)]
+}
