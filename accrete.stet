@@ -5,6 +5,7 @@ pub module
 must only panic explicitly
 
 import ./src/disk
+import ./src/growth
 import ./src/orbit
 import ./src/planet
 import ./src/profile
@@ -40,6 +41,10 @@ pub type Eccentricity = orbit.Eccentricity
 pub type Spacing = spacing.Spacing
 pub type HillRadii = spacing.HillRadii
 pub type Percent = spacing.Percent
+
+pub type System = growth.System
+pub type Rules = growth.Rules
+pub type Landing = growth.Landing
 
 // Converts a mass in whole units to Earth masses.
 pub fn in_earths(mass: Int) -> F64 { units.in_earths(mass) }

@@ -55,6 +55,13 @@ pub fn DustDisk.new(take rings: List<Ring>) -> DustDisk fails DiskError {
 
 pub fn DustDisk.mass(self) -> Mass { @dust + @gas }
 
+pub fn DustDisk.has_dust_at(self, radius: Distance) -> Bool {
+  claim result == any ring in @rings { ring.inner <= radius < ring.outer and ring.dust > 0 }
+
+  (first, end) = @touched_by(Band { inner: radius, outer: radius })
+  first < end and @rings[first].dust > 0
+}
+
 // Empties the dust from each ring that the band touches. Half the dust of a ring beyond the frost
 // line is ice.
 internal fn DustDisk.take_dust(edit self, band: Band, frost_line: F64) -> Solids {

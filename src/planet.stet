@@ -58,6 +58,7 @@ internal fn Planet.sweep(edit self, edit disk: DustDisk, critical_mass: Mass) {
     if touches(@reach(), ring) { ring.dust == 0 }
   }
 
+  claim if (old disk).has_dust_at(@orbit.radius) { @dust() > 0 }
   claim @orbit == old @orbit and @collisions == old @collisions
 
   loop {
@@ -65,6 +66,8 @@ internal fn Planet.sweep(edit self, edit disk: DustDisk, critical_mass: Mass) {
       and disk.dust <= old disk.dust
     invariant @gas + disk.gas == old @gas + old disk.gas and disk.gas <= old disk.gas
     invariant @gas == old @gas or @dust() > critical_mass
+    invariant @dust() > 0
+      or disk.has_dust_at(@orbit.radius) == (old disk).has_dust_at(@orbit.radius)
     decreases disk.dust + disk.gas
 
     mass_before = @mass()

@@ -1,0 +1,112 @@
+// A planetary system, which grows one seed at a time.
+import ./disk { DustDisk }
+import ./orbit { Orbit }
+import ./planet { Planet, merge }
+import ./spacing { Spacing, are_apart }
+import ./star { Star, StarMass }
+import ./units { Mass, earth, max_mass }
+
+pub data Rules {
+  spacing: Spacing = :hill_radii(8),
+  // A body collects gas only if its dust weighs more than this.
+  critical_mass: Mass = 5 * earth,
+}
+
+// What became of a seed.
+pub type Landing = took_root | no_dust
+
+pub type System {
+  pub readonly star: Star,
+  pub readonly rules: Rules,
+  // These are listed from the star outward.
+  pub readonly planets: List<Planet>,
+  // What's left of the disk.
+  pub readonly disk: DustDisk,
+  pub readonly starting_mass: Mass,
+  pub readonly seeds_dropped: Size,
+}
+  claim @planets.sum(planet => planet.mass()) + @disk.mass() == @starting_mass
+  claim every planet in @planets { planet.gas == 0 or planet.dust() > @rules.critical_mass }
+  claim every planet in @planets { planet.dust() > 0 }
+  claim are_all_apart(@planets, @rules.spacing, @star.mass)
+
+// Starts a system that has no planets yet.
+pub fn System.new(star: Star, take disk: DustDisk, rules: Rules = Rules {}) -> System {
+  claim result.starting_mass == (old disk).mass() and result.rules == rules
+
+  starting_mass = disk.mass()
+  System { star, rules, planets: [], disk, starting_mass, seeds_dropped: 0 }
+}
+
+// Drops a seed into an orbit. If it takes root, it sweeps the disk, merges with the nearest planet
+// that crowds it, and does both again from its new orbit until it has room.
+pub fn System.drop_seed(edit self, orbit: Orbit) -> Landing {
+  claim terminates
+  claim @starting_mass == old @starting_mass and @rules == old @rules
+  claim identical(@star, old @star)
+  claim (result is :took_root) == (old @disk).has_dust_at(orbit.radius)
+
+  seed = @seeds_dropped
+  @seeds_dropped += 1
+  if not @disk.has_dust_at(orbit.radius) { return :no_dust }
+
+  var body = Planet.from_seed(@star, seed, orbit)
+  loop {
+    invariant @planets.sum(planet => planet.mass()) + body.mass() + @disk.mass() == @starting_mass
+    invariant body.gas == 0 or body.dust() > @rules.critical_mass
+    invariant every planet in @planets { planet.gas == 0 or planet.dust() > @rules.critical_mass }
+    invariant every planet in @planets { planet.dust() > 0 }
+    invariant body.dust() > 0 or @disk.has_dust_at(body.orbit.radius)
+    invariant are_all_apart(@planets, @rules.spacing, @star.mass)
+    decreases @planets.size
+
+    body.sweep(edit @disk, @rules.critical_mass)
+    at = nearest_crowding(@planets, body, @rules.spacing, @star.mass) else break
+    body = merge(body, @planets.remove(at), seed)
+  }
+
+  place = @planets.find_where(planet => planet.orbit.radius > body.orbit.radius) else @planets.size
+  @planets.insert(place, body)
+  :took_root
+}
+
+// Returns the position of the nearest planet that's too close to the body, or of the inner one if
+// two are equally near. It asks every planet, since two giants can crowd each other across a small
+// one.
+fn nearest_crowding(
+  planets: [Planet],
+  body: Planet,
+  spacing: Spacing,
+  star_mass: StarMass,
+) -> Size? {
+  claim if result is some(at) { at < planets.size }
+  claim if result is none {
+    every planet in planets {
+      are_apart(spacing, planet.body(), body.body(), star_mass)
+        or are_apart(spacing, body.body(), planet.body(), star_mass)
+    }
+  }
+
+  var nearest: Size? = none, least_gap = 0
+  for at, planet in planets {
+    has_room = spacing.allows(planet.body(), body.body(), star_mass)
+      or spacing.allows(body.body(), planet.body(), star_mass)
+
+    gap = (planet.orbit.radius - body.orbit.radius).abs()
+    if not has_room and (nearest is none or gap < least_gap) {
+      nearest = at
+      least_gap = gap
+    }
+  }
+
+  nearest
+}
+
+// Every pair of planets is spaced by the rule, and not just the neighbors.
+spec fn are_all_apart(planets: [Planet], spacing: Spacing, star_mass: Int) -> Bool {
+  every j in 0..planets.size {
+    every i in 0..j {
+      are_apart(spacing, planets[i].body(), planets[j].body(), star_mass)
+    }
+  }
+}
