@@ -33,6 +33,8 @@ pub type RingCount = profile.RingCount
 pub type ProfileError = profile.ProfileError
 
 pub type Planet = planet.Planet
+pub type Kind = planet.Kind
+pub type Climate = planet.Climate
 pub type Body = planet.Body
 pub type Collision = planet.Collision
 pub type Orbit = orbit.Orbit

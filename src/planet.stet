@@ -8,6 +8,11 @@ import ./units { Mass, earth, max_distance, max_mass }
 // within this fraction of its distance.
 const dust_wander = 0.08
 
+pub type Kind = dwarf | rocky | icy | gas_dwarf | ice_giant | gas_giant
+
+// A planet is temperate from 225 K to 320 K. That takes in the Earth, and just takes in Mars.
+pub type Climate = hot | temperate | cold
+
 // A planet as it was at one moment.
 pub data Body { seed: Int, orbit: Orbit, mass: Mass }
 
@@ -36,6 +41,28 @@ internal fn Planet.from_seed(star: Star, seed: Int, orbit: Orbit) -> Planet {
 pub fn Planet.dust(self) -> Mass { @rock + @ice }
 pub fn Planet.mass(self) -> Mass { @rock + @ice + @gas }
 internal fn Planet.body(self) -> Body { Body { seed: @seed, orbit: @orbit, mass: @mass() } }
+
+// The length of its year, in Earth years.
+pub fn Planet.year(self) -> F64 { @star.year_at(@orbit.radius) }
+
+// In kelvins, ignoring air and clouds. The Earth's would be 278.
+pub fn Planet.temperature(self) -> F64 { @star.temperature_at(@orbit.radius) }
+
+pub fn Planet.climate(self) -> Climate {
+  kelvins = @temperature()
+  if kelvins > 320.0 { :hot } else if kelvins >= 225.0 { :temperate } else { :cold }
+}
+
+pub fn Planet.kind(self) -> Kind {
+  is_icy = @ice * 4 >= @dust()
+  if @gas > @dust() { return :gas_giant }
+  if @gas * 20 >= @mass() {
+    return if is_icy { :ice_giant } else { :gas_dwarf }
+  }
+
+  if @mass() < earth / 20 { return :dwarf }
+  if is_icy { :icy } else { :rocky }
+}
 
 // The distances from which the planet gathers. As in Dole's model, its pull extends its orbit by
 // the fourth root of its share of the star's mass.

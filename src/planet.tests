@@ -70,3 +70,28 @@ test "a merged planet keeps both histories, oldest first" {
   expect history.map(each => (each.during_seed, each.survivor.seed, each.absorbed.seed))
     == [(1, 0, 1), (3, 2, 3), (4, 0, 4), (5, 0, 2)]
 }
+
+fn kind_of(rock: Mass, ice: Mass, gas: Mass) -> Kind { Planet { ..seed(), rock, ice, gas }.kind() }
+
+test "our own planets get the kinds that they're known by" {
+  expect kind_of(55_000, 0, 0) == :rocky                             // Mercury
+  expect kind_of(earth, 200, 1) == :rocky                            // Earth
+  expect kind_of(10 * earth, 10 * earth, 298 * earth) == :gas_giant  // Jupiter
+  expect kind_of(4 * earth, 11 * earth, 2 * earth) == :ice_giant     // Neptune
+  expect kind_of(1500, 700, 0) == :dwarf                             // Pluto
+}
+
+test "each kind begins at its threshold" {
+  expect kind_of(49_999, 0, 0) == :dwarf and kind_of(50_000, 0, 0) == :rocky
+  expect kind_of(3 * earth + 1, earth, 0) == :rocky and kind_of(3 * earth, earth, 0) == :icy
+  expect kind_of(19 * earth, 0, earth - 1) == :rocky and kind_of(19 * earth, 0, earth) == :gas_dwarf
+  expect kind_of(earth, 0, earth) == :gas_dwarf and kind_of(earth, 0, earth + 1) == :gas_giant
+}
+
+test "Venus is hot, the Earth and Mars are temperate, and Ceres is cold" {
+  planets =
+    [723_000, au, 1_524_000, 2_770_000].map(radius => Planet { ..seed(), orbit: Orbit { radius } })
+
+  expect planets.map(planet => planet.climate()) == [:hot, :temperate, :temperate, :cold]
+  expect planets.map(planet => planet.year().to_fixed(2)) == ["0.61", "1.00", "1.88", "4.61"]
+}
