@@ -25,6 +25,7 @@ pub type StarMass = star.StarMass
 pub type StarError = star.StarError
 
 pub type Ring = disk.Ring
+pub type Belt = disk.Belt
 pub type DustDisk = disk.DustDisk
 pub type DiskError = disk.DiskError
 

@@ -4,6 +4,9 @@ import ./units { Distance, Mass, max_mass }
 // A ring covers the distances from `inner` up to, but not including, `outer`.
 pub data Ring { inner: Distance, outer: Distance, dust: Mass, gas: Mass }
 
+// A run of rings that still have dust, with no gap between them.
+pub data Belt { inner: Distance, outer: Distance, dust: Mass }
+
 // A range of distances in whole units, including both ends.
 pub data Band { inner: Int, outer: Int }
 
@@ -60,6 +63,26 @@ pub fn DustDisk.has_dust_at(self, radius: Distance) -> Bool {
 
   (first, end) = @touched_by(Band { inner: radius, outer: radius })
   first < end and @rings[first].dust > 0
+}
+
+// Lists the belts from the star outward.
+pub fn DustDisk.belts(self) -> List<Belt> {
+  claim result.sum(belt => belt.dust) == @dust
+
+  var belts = List<Belt>()
+  for at, ring in @rings {
+    invariant belts.sum(belt => belt.dust) == @rings[..at].sum(each => each.dust)
+
+    if ring.dust == 0 { continue }
+    if edit belts.last() is some(belt) and belt.outer == ring.inner {
+      belt.outer = ring.outer
+      belt.dust += ring.dust
+    } else {
+      belts.push(Belt { inner: ring.inner, outer: ring.outer, dust: ring.dust })
+    }
+  }
+
+  belts
 }
 
 // Empties the dust from each ring that the band touches. Half the dust of a ring beyond the frost

@@ -40,3 +40,14 @@ test "gas is taken up to a limit" {
   expect disk.take_gas(band, 130) == 70
   expect disk.dust == 44
 }
+
+test "a belt ends at a gap between rings, or at a ring that has only gas" {
+  var disk = four_rings()
+  expect disk.belts()
+    == [Belt { inner: 10, outer: 40, dust: 33 }, Belt { inner: 50, outer: 60, dust: 11 }]
+
+  _ = disk.take_dust(Band { inner: 25, outer: 25 }, 99.0)
+  expect disk.belts().map(belt => (belt.inner, belt.outer)) == [(10, 20), (30, 40), (50, 60)]
+  _ = disk.take_dust(Band { inner: 0, outer: 99 }, 99.0)
+  expect disk.belts().is_empty()
+}

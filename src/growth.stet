@@ -1,5 +1,5 @@
 // A planetary system, which grows one seed at a time.
-import ./disk { DustDisk }
+import ./disk { Belt, DustDisk }
 import ./orbit { Orbit }
 import ./planet { Planet, merge }
 import ./spacing { Spacing, are_apart }
@@ -36,6 +36,14 @@ pub fn System.new(star: Star, take disk: DustDisk, rules: Rules = Rules {}) -> S
 
   starting_mass = disk.mass()
   System { star, rules, planets: [], disk, starting_mass, seeds_dropped: 0 }
+}
+
+// The dust that no planet has gathered, from the star outward.
+pub fn System.belts(self) -> List<Belt> {
+  claim @planets.sum(planet => planet.mass()) + result.sum(belt => belt.dust) + @disk.gas
+    == @starting_mass
+
+  @disk.belts()
 }
 
 // Drops a seed into an orbit. If it takes root, it sweeps the disk, merges with the nearest planet
