@@ -4,6 +4,7 @@ pub module
 
 must only panic explicitly
 
+import random { Rng }
 import ./src/disk
 import ./src/growth
 import ./src/orbit
@@ -48,6 +49,16 @@ pub type Percent = spacing.Percent
 pub type System = growth.System
 pub type Rules = growth.Rules
 pub type Landing = growth.Landing
+
+// Grows a system by dropping `rules.seeds` random seeds into the disk.
+pub fn grow(star: Star, take disk: DustDisk, edit rng: Rng, rules: Rules = Rules {}) -> System {
+  claim result.planets.sum(each => each.mass()) + result.disk.mass() == (old disk).mass()
+  claim result.rules == rules and identical(result.star, star)
+
+  var system = System(star, disk, rules)
+  for _ in 0..rules.seeds { _ = system.drop_random_seed(edit rng) }
+  system
+}
 
 // Converts a mass in whole units to Earth masses.
 pub fn in_earths(mass: Int) -> F64 { units.in_earths(mass) }

@@ -1,6 +1,7 @@
 // A planetary system, which grows one seed at a time.
+import random { Rng }
 import ./disk { Belt, DustDisk }
-import ./orbit { Orbit }
+import ./orbit { Eccentricity, Orbit }
 import ./planet { Planet, merge }
 import ./spacing { Spacing, are_apart }
 import ./star { Star, StarMass }
@@ -10,6 +11,10 @@ pub data Rules {
   spacing: Spacing = :hill_radii(8),
   // A body collects gas only if its dust weighs more than this.
   critical_mass: Mass = 5 * earth,
+  // How many seeds `grow` drops. Fewer seeds leave more belts.
+  seeds: Size = 60,
+  // The most eccentric that a random seed's orbit can be.
+  max_eccentricity: Eccentricity = 200,
 }
 
 // What became of a seed.
@@ -76,6 +81,17 @@ pub fn System.drop_seed(edit self, orbit: Orbit) -> Landing {
   place = @planets.find_where(planet => planet.orbit.radius > body.orbit.radius) else @planets.size
   @planets.insert(place, body)
   :took_root
+}
+
+// Drops a seed at a random place in a random ring, whether or not that ring still has dust. Rounder
+// orbits are likelier. If the disk has no rings, nothing is dropped.
+pub fn System.drop_random_seed(edit self, edit rng: Rng) -> Landing {
+  if @disk.rings.is_empty() { return :no_dust }
+  ring = @disk.rings[rng.below(@disk.rings.size)]
+  radius = ring.inner + rng.below(ring.outer - ring.inner)
+  first = rng.below(@rules.max_eccentricity + 1)
+  second = rng.below(@rules.max_eccentricity + 1)
+  @drop_seed(Orbit { radius, eccentricity: min(first, second) })
 }
 
 // Returns the position of the nearest planet that's too close to the body, or of the inner one if

@@ -1,0 +1,97 @@
+import random
+
+fn grown(star: Star, seed: Int, rules: Rules = Rules {}) -> System {
+  var rng = random.new(seed)
+  grow(star, Profile.typical(star).spread(star), edit rng, rules)
+}
+
+// Checks the rules in NOTES.md from the outside.
+fn expect_sound(system: System) {
+  planets = system.planets
+  in_rings = system.disk.rings.sum(ring => ring.dust + ring.gas)
+  expect planets.sum(each => each.rock + each.ice + each.gas) + in_rings == system.starting_mass
+
+  for at, world in planets {
+    expect world.gas == 0 or world.rock + world.ice > system.rules.critical_mass
+    if at > 0 {
+      expect planets[at - 1].orbit.farthest() <= world.orbit.nearest() + 1
+    }
+
+    for belt in system.belts() {
+      expect belt.outer <= world.orbit.nearest() or world.orbit.farthest() < belt.inner
+    }
+
+    expect_whole_history(world)
+  }
+}
+
+// Replays the collisions, in which a body never loses mass and is never seen after it's absorbed.
+fn expect_whole_history(world: Planet) {
+  var masses = Map<Int, Int>(), absorbed = Set<Int>()
+  expect world.collisions.map(each => each.during_seed).is_sorted()
+  for collision in world.collisions {
+    for body in [collision.survivor, collision.absorbed] {
+      expect not absorbed.has(body.seed) and body.seed <= collision.during_seed
+      expect body.mass >= (masses.get(body.seed) else 1)
+    }
+
+    expect collision.survivor.mass >= collision.absorbed.mass
+    absorbed.add(collision.absorbed.seed)
+    _ = masses.swap_remove(collision.absorbed.seed)
+    masses[collision.survivor.seed] = collision.survivor.mass + collision.absorbed.mass
+  }
+
+  expect masses.all((seed, mass) => seed == world.seed and mass <= world.mass())
+}
+
+test "systems around ordinary stars keep the rules" {
+  star = each(Star(0.1, 0.001), Star(1.0, 1.0), Star(8.0, 2000.0))
+  spacing = each(Spacing.hill_radii(8), Spacing.percent(40), Spacing.gap(au))
+  for seed in 0..10 { expect_sound(grown(star, seed, Rules { spacing })) }
+}
+
+test "any disk and rules give a system that keeps the rules" (
+  profile: Profile,
+  rules: Rules,
+  star_mass: StarMass,
+  seed: Int,
+) {
+  star = Star(F64(star_mass) / F64(units.sun), 1.0)
+  disk = Profile { ..profile, ring_count: 1 + profile.ring_count % 50 }.spread(star) catch _ {
+    return
+  }
+
+  var rng = random.new(seed)
+  expect_sound(grow(star, disk, edit rng, Rules { ..rules, seeds: rules.seeds % 50 }))
+}
+
+test "each seed that took root is a planet, or was absorbed once" (seed: u8) {
+  star = Star(1.0, 1.0)
+  var system = System(star, Profile.typical(star).spread(star)), rng = random.new(seed)
+  var rooted = List<Int>()
+  for number in 0..60 {
+    if system.drop_random_seed(edit rng) is :took_root { rooted.push(number) }
+  }
+
+  absorbed = system.planets.flat_map(world => world.collisions.map(each => each.absorbed.seed))
+  expect (absorbed + system.planets.map(world => world.seed)).sorted() == rooted
+}
+
+test "the same random numbers grow the same system, and others grow another" {
+  star = Star(1.0, 1.0)
+  expect grown(star, 1) == grown(star, 1)
+  expect grown(star, 1).planets != grown(star, 2).planets
+}
+
+test "with no seeds, the whole disk is one belt" {
+  system = grown(Star(1.0, 1.0), 1, Rules { seeds: 0 })
+  expect system.planets.is_empty()
+  expect system.belts() == [Belt { inner: 300_000, outer: 45 * au, dust: 70 * earth }]
+}
+
+test "a disk with no rings or no dust grows nothing" {
+  rings: List<Ring> = each([], [Ring { inner: au, outer: 2 * au, dust: 0, gas: earth }])
+  var rng = random.new(1)
+  system = grow(Star(1.0, 1.0), DustDisk(rings), edit rng)
+  expect system.planets.is_empty() and system.belts().is_empty()
+}
