@@ -86,7 +86,7 @@ test "the same random numbers grow the same system, and others grow another" {
 test "with no seeds, the whole disk is one belt" {
   system = grown(Star(1.0, 1.0), 1, Rules { seeds: 0 })
   expect system.planets.is_empty()
-  expect system.belts() == [Belt { inner: 300_000, outer: 45 * au, dust: 70 * earth }]
+  expect system.belts() == [Belt { inner: 300_000, outer: 45 * au, dust: 55 * earth }]
 }
 
 test "a disk with no rings or no dust grows nothing" {
@@ -94,4 +94,17 @@ test "a disk with no rings or no dust grows nothing" {
   var rng = random.new(1)
   system = grow(Star(1.0, 1.0), DustDisk(rings), edit rng)
   expect system.planets.is_empty() and system.belts().is_empty()
+}
+
+// This guards the defaults against a change that keeps the rules but makes systems dull.
+test "the defaults give varied systems, around small and large stars" {
+  star = each(Star(0.3, 0.012), Star(1.0, 1.0), Star(1.8, 11.0))
+  systems = List.filled_by(100, seed => grown(star, seed))
+  planets = systems.flat_map(system => system.planets)
+  expect 700 <= planets.size <= 1400
+  expect planets.sum(world => world.collisions.size) >= 100
+  expect systems.count(system => not system.belts().is_empty()) >= 50
+  expect planets.count(world => world.kind() is :rocky and world.climate() is :temperate) >= 50
+  expect planets.count(world => world.kind() is :gas_giant) >= 30
+  expect Set.of(planets.map(world => world.kind())).size >= 4
 }

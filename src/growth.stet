@@ -8,13 +8,13 @@ import ./star { Star, StarMass }
 import ./units { Mass, earth, max_mass }
 
 pub data Rules {
-  spacing: Spacing = :hill_radii(8),
+  spacing: Spacing = :hill_radii(11),
   // A body collects gas only if its dust weighs more than this.
   critical_mass: Mass = 5 * earth,
   // How many seeds `grow` drops. Fewer seeds leave more belts.
-  seeds: Size = 60,
+  seeds: Size = 80,
   // The most eccentric that a random seed's orbit can be.
-  max_eccentricity: Eccentricity = 200,
+  max_eccentricity: Eccentricity = 350,
 }
 
 // What became of a seed.

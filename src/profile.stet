@@ -1,7 +1,7 @@
 // Spreads dust and gas over rings, from a short description of a disk.
 import ./disk { DustDisk, Ring }
 import ./star { Star }
-import ./units { Distance, Mass, au, earth, max_mass, sun }
+import ./units { Distance, Mass, au, earth, max_distance, max_mass }
 
 const default_ring_count = 1000
 
@@ -14,7 +14,7 @@ pub data Profile {
   dust: Mass,
   gas: Mass,
   // The mass on each unit of area goes as the distance to the power of minus this.
-  falloff: F64 = 1.5,
+  falloff: F64 = 1.8,
   // More rings give belts finer edges, and take longer to sweep.
   ring_count: RingCount = default_ring_count,
 }
@@ -31,22 +31,25 @@ pub ProfileError is Shown {
   }
 }
 
-// A disk like the one that made our planets, scaled to the star's mass.
+// A disk like the one that made our planets. Its size goes with the star's mass, and its mass with
+// the cube root of that. If it were in proportion, small stars would never have a giant, and one
+// giant would swallow most of every large star's disk.
 pub fn Profile.typical(star: Star) -> Profile {
   // The smallest stars would otherwise leave no room for the rings.
-  inner = max(scaled(au * 3 / 10, star), 1)
+  inner = max(scaled(au * 3 / 10, star.suns()), 1)
   Profile {
     inner,
-    outer: max(scaled(45 * au, star), inner + default_ring_count),
-    dust: scaled(70 * earth, star),
-    gas: scaled(3000 * earth, star),
+    outer: max(scaled(45 * au, star.suns()), 2 * default_ring_count),
+    dust: scaled(55 * earth, star.suns().cbrt()),
+    gas: scaled(2000 * earth, star.suns().cbrt()),
   }
 }
 
-fn scaled(amount: Int, star: Star) -> Int {
-  require 0 <= amount <= sun
+// The result is small enough to be either a mass or a distance.
+fn scaled(amount: Int, factor: F64) -> Int {
+  claim 0 <= result <= max_distance
 
-  Int(i128(amount) * star.mass / sun)
+  (F64(amount) * factor).round().to_int(0, max_distance) else panic("a star is at most 3,004 Suns")
 }
 
 // Makes the disk. Each ring is wider than the last by the same factor, and beyond the star's frost
