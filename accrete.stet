@@ -52,6 +52,7 @@ pub type Landing = growth.Landing
 
 // Grows a system by dropping `rules.seeds` random seeds into the disk.
 pub fn grow(star: Star, take disk: DustDisk, edit rng: Rng, rules: Rules = Rules {}) -> System {
+  claim terminates
   claim result.planets.sum(each => each.mass()) + result.disk.mass() == (old disk).mass()
   claim result.rules == rules and identical(result.star, star)
 

@@ -158,6 +158,15 @@ pub spec fn touches(band: Band, ring: Ring) -> Bool {
   ring.inner <= band.outer and band.inner < ring.outer
 }
 
+// The rings lie where they did, and one that was swept is still bare.
+pub spec fn has_gained_no_dust(before: [Ring], after: [Ring]) -> Bool {
+  after.size == before.size and every at, ring in after {
+    ring.inner == before[at].inner
+      and ring.outer == before[at].outer
+      and ring.dust <= before[at].dust
+  }
+}
+
 spec fn are_in_order(rings: [Ring]) -> Bool {
   every i, ring in rings {
     ring.inner < ring.outer and every j in 0..i { rings[j].outer <= ring.inner }

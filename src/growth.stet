@@ -1,6 +1,6 @@
 // A planetary system, which grows one seed at a time.
 import random { Rng }
-import ./disk { Belt, DustDisk }
+import ./disk { Belt, DustDisk, Ring }
 import ./orbit { Eccentricity, Orbit }
 import ./planet { Planet, merge }
 import ./spacing { Spacing, are_apart }
@@ -34,6 +34,7 @@ pub type System {
   claim every planet in @planets { planet.gas == 0 or planet.dust() > @rules.critical_mass }
   claim every planet in @planets { planet.dust() > 0 }
   claim are_all_apart(@planets, @rules.spacing, @star.mass)
+  claim every planet in @planets { is_clear_of_dust(planet.orbit, @disk.rings) }
 
 // Starts a system that has no planets yet.
 pub fn System.new(star: Star, take disk: DustDisk, rules: Rules = Rules {}) -> System {
@@ -71,6 +72,7 @@ pub fn System.drop_seed(edit self, orbit: Orbit) -> Landing {
     invariant every planet in @planets { planet.dust() > 0 }
     invariant body.dust() > 0 or @disk.has_dust_at(body.orbit.radius)
     invariant are_all_apart(@planets, @rules.spacing, @star.mass)
+    invariant every planet in @planets { is_clear_of_dust(planet.orbit, @disk.rings) }
     decreases @planets.size
 
     body.sweep(edit @disk, @rules.critical_mass)
@@ -132,5 +134,12 @@ spec fn are_all_apart(planets: [Planet], spacing: Spacing, star_mass: Int) -> Bo
     every i in 0..j {
       are_apart(spacing, planets[i].body(), planets[j].body(), star_mass)
     }
+  }
+}
+
+// No ring that the orbit passes through has any dust.
+spec fn is_clear_of_dust(orbit: Orbit, rings: [Ring]) -> Bool {
+  every ring in rings {
+    ring.dust == 0 or ring.outer <= orbit.nearest() or orbit.farthest() < ring.inner
   }
 }

@@ -1,5 +1,5 @@
 // A body that grows from a seed by sweeping the disk.
-import ./disk { Band, DustDisk, touches }
+import ./disk { Band, DustDisk, has_gained_no_dust, touches }
 import ./orbit { Orbit }
 import ./star { Star }
 import ./units { Mass, earth, max_distance, max_mass }
@@ -67,6 +67,8 @@ pub fn Planet.kind(self) -> Kind {
 // The distances from which the planet gathers. As in Dole's model, its pull extends its orbit by
 // the fourth root of its share of the star's mass.
 internal fn Planet.reach(self) -> Band {
+  claim result.inner <= @orbit.nearest() and @orbit.farthest() <= result.outer
+
   pull = (F64(@mass()) / F64(@star.mass)).sqrt().sqrt()
 
   // No ring lies farther away than max_distance.
@@ -85,6 +87,7 @@ internal fn Planet.sweep(edit self, edit disk: DustDisk, critical_mass: Mass) {
     if touches(@reach(), ring) { ring.dust == 0 }
   }
 
+  claim has_gained_no_dust(old disk.rings, disk.rings)
   claim if (old disk).has_dust_at(@orbit.radius) { @dust() > 0 }
   claim @orbit == old @orbit and @collisions == old @collisions
 
@@ -95,6 +98,7 @@ internal fn Planet.sweep(edit self, edit disk: DustDisk, critical_mass: Mass) {
     invariant @gas == old @gas or @dust() > critical_mass
     invariant @dust() > 0
       or disk.has_dust_at(@orbit.radius) == (old disk).has_dust_at(@orbit.radius)
+    invariant has_gained_no_dust(old disk.rings, disk.rings)
     decreases disk.dust + disk.gas
 
     mass_before = @mass()
