@@ -8,10 +8,18 @@ pub type Eccentricity = Int where 0 <= it < 1000
 pub data Orbit { radius: Distance, eccentricity: Eccentricity = 0 }
 
 // The closest that the orbit comes to the star, rounded down.
-pub fn Orbit.nearest(self) -> Int { @radius * (1000 - @eccentricity) / 1000 }
+pub fn Orbit.nearest(self) -> Int {
+  claim 0 <= @radius * (1000 - @eccentricity) - result * 1000 < 1000
+
+  @radius * (1000 - @eccentricity) / 1000
+}
 
 // The farthest that the orbit goes from the star, rounded up.
-pub fn Orbit.farthest(self) -> Int { (@radius * (1000 + @eccentricity)).ceil_div(1000) }
+pub fn Orbit.farthest(self) -> Int {
+  claim 0 <= result * 1000 - @radius * (1000 + @eccentricity) < 1000
+
+  (@radius * (1000 + @eccentricity)).ceil_div(1000)
+}
 
 // The orbit that two bodies share once they've merged, which is the mean of theirs by mass.
 internal fn Orbit.merged(self, mass: Mass, other: Orbit, other_mass: Mass) -> Orbit {

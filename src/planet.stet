@@ -40,7 +40,12 @@ internal fn Planet.from_seed(star: Star, seed: Int, orbit: Orbit) -> Planet {
 
 pub fn Planet.dust(self) -> Mass { @rock + @ice }
 pub fn Planet.mass(self) -> Mass { @rock + @ice + @gas }
-internal fn Planet.body(self) -> Body { Body { seed: @seed, orbit: @orbit, mass: @mass() } }
+
+internal fn Planet.body(self) -> Body {
+  claim result.orbit == @orbit and result.mass == @rock + @ice + @gas
+
+  Body { seed: @seed, orbit: @orbit, mass: @mass() }
+}
 
 // The length of its year, in Earth years.
 pub fn Planet.year(self) -> F64 { @star.year_at(@orbit.radius) }
