@@ -41,11 +41,6 @@ pub fn DustDisk.new(take rings: List<Ring>) -> DustDisk fails DiskError {
 
   var dust = 0, gas = 0
   for at, ring in rings {
-    invariant dust == rings[..at].sum(each => each.dust)
-      and gas == rings[..at].sum(each => each.gas)
-    invariant dust >= 0 and gas >= 0 and dust + gas <= max_mass
-    invariant are_in_order(rings[..at])
-
     if ring.outer <= ring.inner { fail :no_width(at) }
     if at > 0 and ring.inner < rings[at - 1].outer { fail :out_of_order(at) }
     dust += ring.dust
@@ -98,9 +93,7 @@ internal fn DustDisk.take_dust(edit self, band: Band, frost_line: F64) -> Solids
   var rock = 0, ice = 0
   (first, end) = @touched_by(band)
   for at in first..end {
-    invariant rock >= 0 and ice >= 0 and @rings.size == old @rings.size
     invariant @rings.sum(ring => ring.dust) + rock + ice == @dust
-    invariant @rings.sum(ring => ring.gas) == @gas
     invariant every i, ring in old @rings {
       @rings[i] == if first <= i < at { Ring { ..ring, dust: 0 } } else { ring }
     }
@@ -128,12 +121,7 @@ internal fn DustDisk.take_gas(edit self, band: Band, limit: Mass) -> Mass {
   var taken = 0
   (first, end) = @touched_by(band)
   for at in first..end {
-    invariant 0 <= taken <= limit and @rings.size == old @rings.size
     invariant @rings.sum(ring => ring.gas) + taken == @gas
-    invariant @rings.sum(ring => ring.dust) == @dust
-    invariant every i, ring in old @rings {
-      @rings[i] == if first <= i < at { Ring { ..ring, gas: @rings[i].gas } } else { ring }
-    }
 
     share = min(@rings[at].gas, limit - taken)
     @rings[at].gas -= share

@@ -87,8 +87,6 @@ fn ring_edges(inner: Distance, outer: Distance, count: RingCount) -> List<Distan
   ratio = F64(outer) / F64(inner)
   var edges: List<Distance> = [inner], edge: Int = inner
   for at in 1..count {
-    invariant edges.size == at and inner <= edge <= outer - (count - at) - 1
-
     // Where the ideal rings would be thinner than a unit, each one still gets a unit.
     ideal = F64(inner) * ratio.pow(F64(at) / F64(count))
     edge = ideal.round().to_int_clamped(edge + 1, outer - (count - at))

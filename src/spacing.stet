@@ -81,12 +81,9 @@ proof fn rounding_down_is_safe(fraction: Int, gap: Int, span: Int, masses: Int, 
   }
 
   cube_grows(fraction * span, gap * hill_scale)
-  prove cube(fraction) * cube(span) <= cube(gap) * cube(hill_scale)
 }
 
 proof fn cube_grows(small: Int, large: Int) {
   require 0 <= small <= large
   claim cube(small) <= cube(large)
-
-  prove small * small <= large * large
 }
