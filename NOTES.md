@@ -15,3 +15,23 @@
 5. The belts are exactly the dust that's left, and no planet orbits inside one.
 6. Every seed that took root is either a planet or was absorbed in one recorded collision.
 7. The same star, disk, rules and random numbers always grow the same system.
+
+## Other rules that a user would notice
+- A ring is swept whole, so a few wide rings give a few large planets.
+- A random seed is equally likely to land in each ring, whatever its width or dust.
+- Seeds are numbered from 0, and those that come to nothing use up a number too.
+- In a merger the heavier body keeps its seed number, or the older one if they weigh the same. If
+  two crowding planets are equally near, the inner one is merged first.
+- A body that can't hold all the gas in reach takes the innermost first. Gas that's left stays in
+  the rings, and isn't part of any belt.
+- The Hill rule is worked out to seven decimal places, and a pair that's in doubt is merged.
+- The frost line is at 2.7 AU times the square root of the star's brightness. A profile gives twice
+  the dust to the rings that start at or beyond it, and half the dust gathered from them is ice.
+- A profile's rings widen by a steady factor. It has 1,000 of them and a falloff of 1.8, unless the
+  caller says otherwise.
+- The Sun's typical disk runs from 0.3 to 45 AU, with 55 Earths of dust and 2,000 of gas. For other
+  stars the distances go with the star's mass, and the masses with its cube root.
+- A gas giant has more gas than dust. Otherwise a planet that's at least 5% gas is an ice giant if
+  at least a quarter of its dust is ice, and a gas dwarf if not. Of the rest, one under 0.05 Earths
+  is a dwarf, and the others are icy or rocky by the same quarter.
+- A planet is temperate from 225 K to 320 K. Its year leaves out its own mass.
