@@ -108,3 +108,12 @@ test "the defaults give varied systems, around small and large stars" {
   expect planets.count(world => world.kind() is :gas_giant) >= 30
   expect Set.of(planets.map(world => world.kind())).size >= 4
 }
+
+test "the default rules are the ones that README.md lists" {
+  expect Rules {} == Rules {
+    spacing: :hill_radii(11),
+    critical_mass: 5_000_000,
+    seeds: 80,
+    max_eccentricity: 350,
+  }
+}

@@ -69,3 +69,51 @@ test "two small bodies collect gas once a merger takes them over the critical ma
   system.drop_at([1_200_000])
   expect system.planets.map(planet => planet.gas) == [earth + 1]
 }
+
+// Drops one random seed into each of many fresh disks. Every ring has dust, so the one planet that
+// comes of it shows where it landed.
+fn landings(rings: [Ring], max_eccentricity: Eccentricity = 0) -> List<Orbit> {
+  fresh = System(Star(1.0, 1.0), DustDisk(rings), Rules { max_eccentricity })
+  var rng = random.new(1)
+  List.filled_by(4000, _ => {
+    var system = copy fresh
+    expect system.drop_random_seed(edit rng) == :took_root
+    system.planets[0].orbit
+  })
+}
+
+// Whether a count of landings is within four standard deviations of its share of them.
+fn is_about(count: Int, share: F64) -> Bool {
+  (F64(count) - 4000.0 * share).abs() <= 4.0 * (4000.0 * share * (1.0 - share)).sqrt()
+}
+
+test "a random seed is equally likely to land in each ring, whatever its width or dust" {
+  rings = [
+    Ring { inner: 1, outer: 2, dust: 1, gas: 0 },
+    Ring { inner: au, outer: 2 * au, dust: 1000 * earth, gas: 0 },
+    Ring { inner: 5 * au, outer: 5000 * au, dust: 1, gas: earth },
+  ]
+
+  orbits = landings(rings)
+  for ring in rings {
+    expect is_about(orbits.count(orbit => ring.inner <= orbit.radius < ring.outer), 1.0 / 3.0)
+  }
+}
+
+test "a random seed is equally likely to land in each tenth of its ring" {
+  tenth = each(1, au, 99_999 * au)
+  orbits = landings([Ring { inner: 7, outer: 7 + 10 * tenth, dust: 1, gas: 0 }])
+  for at in 0..10 {
+    expect is_about(orbits.count(orbit => (orbit.radius - 7) / tenth == at), 0.1)
+  }
+}
+
+test "random orbits go up to the rules' eccentricity, and rounder ones are likelier" {
+  most = each(0, 1, 3, 350, 999)
+  orbits = landings([Ring { inner: au, outer: 2 * au, dust: 1, gas: 0 }], most)
+  for least in [1, most / 2, most * 9 / 10, most, most + 1] {
+    // It's the lesser of two draws, so both have to be at least this.
+    share = F64(most + 1 - least) / F64(most + 1)
+    expect is_about(orbits.count(orbit => orbit.eccentricity >= least), share * share)
+  }
+}

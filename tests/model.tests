@@ -1,16 +1,38 @@
 // Compares the package with a slow, plain version of the rules in README.md, after every seed. The
 // model looks at every ring and every planet each time, and calls none of the package's code.
-import accrete { DustDisk, Orbit, Profile, Ring, Rules, Spacing, Star, System, au, earth }
-import random
+import accrete {
+  DustDisk, Eccentricity, Orbit, Profile, Ring, Rules, Landing, Spacing, Star, System, au, earth,
+}
+import random { Rng }
 
 data World { seed: Int, radius: Int, eccentricity: Int, rock: Int, ice: Int, gas: Int, hits: Int }
 
 fn World.mass(self) -> Int { @rock + @ice + @gas }
 
-data Model { star_mass: Int, brightness: F64, rules: Rules, rings: List<Ring>, worlds: List<World> }
+data Model {
+  star: Star,
+  rules: Rules,
+  rings: List<Ring>,
+  worlds: List<World> = [],
+  seeds_dropped: Int = 0,
+}
 
-fn Model.drop(edit self, seed: Int, orbit: Orbit) {
-  if not @rings.any(ring => ring.inner <= orbit.radius < ring.outer and ring.dust > 0) { return }
+// Games keep their random seeds, so the order of the draws matters too.
+fn Model.drop_random(edit self, edit rng: Rng) -> Landing {
+  if @rings.is_empty() { return :no_dust }
+  ring = @rings[rng.between(0, @rings.size - 1)]
+  radius = rng.between(ring.inner, ring.outer - 1)
+  tries = List.filled_by(2, _ => rng.between(0, @rules.max_eccentricity))
+  @drop(Orbit { radius, eccentricity: tries.sorted()[0] })
+}
+
+fn Model.drop(edit self, orbit: Orbit) -> Landing {
+  seed = @seeds_dropped
+  @seeds_dropped += 1
+  if not @rings.any(ring => ring.inner <= orbit.radius < ring.outer and ring.dust > 0) {
+    return :no_dust
+  }
+
   var world = World {
     seed,
     radius: orbit.radius,
@@ -31,12 +53,13 @@ fn Model.drop(edit self, seed: Int, orbit: Orbit) {
 
   @worlds.push(world)
   @worlds.sort_by(each => each.radius)
+  :took_root
 }
 
 // Makes one pass over the rings, and says whether the world gained anything.
 fn Model.gather(edit self, edit world: World) -> Bool {
   before = world.mass()
-  pull = (F64(before) / F64(@star_mass)).sqrt().sqrt()
+  pull = (F64(before) / F64(@star.mass)).sqrt().sqrt()
   margin = (F64(world.radius) * (0.08 + pull)).floor().to_int() else panic("a finite reach")
   swing = (world.radius * world.eccentricity).ceil_div(1000) + margin
   low = world.radius - swing
@@ -44,7 +67,7 @@ fn Model.gather(edit self, edit world: World) -> Bool {
 
   for edit ring in @rings {
     if ring.outer <= low or ring.inner > high { continue }
-    ice = if F64(ring.inner) >= 2.7e6 * @brightness.sqrt() { ring.dust / 2 } else { 0 }
+    ice = if F64(ring.inner) >= 2.7e6 * @star.brightness.sqrt() { ring.dust / 2 } else { 0 }
     world.ice += ice
     world.rock += ring.dust - ice
     ring.dust = 0
@@ -71,7 +94,7 @@ fn Model.are_crowded(self, a: World, b: World) -> Bool {
     :gap(least) => gap < least
     :percent(percent) => gap * 100 < percent * min(a.radius, b.radius)
     :hill_radii(count) => {
-      share = F64(a.mass() + b.mass()) / (3.0 * F64(@star_mass))
+      share = F64(a.mass() + b.mass()) / (3.0 * F64(@star.mass))
       F64(gap) < F64(count) * share.cbrt() * F64(a.radius + b.radius) / 2.0
     }
   }
@@ -90,30 +113,43 @@ fn joined(a: World, b: World) -> World {
   }
 }
 
+fn Model.expect_same(self, system: System) {
+  expect system.seeds_dropped == @seeds_dropped
+  expect system.disk.rings == @rings
+  expect @worlds == system.planets.map(planet => World {
+    seed: planet.seed,
+    radius: planet.orbit.radius,
+    eccentricity: planet.orbit.eccentricity,
+    rock: planet.rock,
+    ice: planet.ice,
+    gas: planet.gas,
+    hits: planet.collisions.size,
+  })
+}
+
 fn expect_agreement(star: Star, disk: DustDisk, rules: Rules, orbits: [Orbit]) {
-  var system = System(star, disk, rules)
-  var model = Model {
-    star_mass: star.mass,
-    brightness: star.brightness,
-    rules,
-    rings: disk.rings,
-    worlds: [],
+  var system = System(star, disk, rules), model = Model { star, rules, rings: disk.rings }
+  for orbit in orbits {
+    expect system.drop_seed(orbit) == model.drop(orbit)
+    model.expect_same(system)
+  }
+}
+
+// Drops the random seeds one at a time, and then all at once. Each way has its own generator.
+fn expect_random_agreement(star: Star, disk: DustDisk, rules: Rules, rng_seed: Int) {
+  var system = System(star, disk, rules), model = Model { star, rules, rings: disk.rings }
+  var system_rng = random.new(rng_seed), model_rng = random.new(rng_seed)
+  for _ in 0..rules.seeds {
+    expect system.drop_random_seed(edit system_rng) == model.drop_random(edit model_rng)
+    model.expect_same(system)
   }
 
-  for seed, orbit in orbits {
-    _ = system.drop_seed(orbit)
-    model.drop(seed, orbit)
-    expect system.disk.rings == model.rings
-    expect model.worlds == system.planets.map(planet => World {
-      seed: planet.seed,
-      radius: planet.orbit.radius,
-      eccentricity: planet.orbit.eccentricity,
-      rock: planet.rock,
-      ice: planet.ice,
-      gas: planet.gas,
-      hits: planet.collisions.size,
-    })
-  }
+  var grow_rng = random.new(rng_seed)
+  model.expect_same(accrete.grow(star, disk, edit grow_rng, rules))
+
+  // The caller's next system starts from the same numbers.
+  next = model_rng.next()
+  expect system_rng.next() == next and grow_rng.next() == next
 }
 
 test "it agrees with the model on a typical disk" {
@@ -130,6 +166,21 @@ test "it agrees with the model on a typical disk" {
   }
 }
 
+test "random seeds agree with the model on a typical disk" (rng_seed: Int, most: Eccentricity) {
+  star = Star(1.0, 1.0)
+  disk = Profile { ..Profile.typical(star), ring_count: 100 }.spread(star)
+  rules = Rules { seeds: 40, max_eccentricity: most }
+  expect_random_agreement(star, disk, rules, rng_seed)
+}
+
+// The disk is so light that seeds are still taking root at the end.
+test "hundreds of random seeds agree with the model" {
+  star = Star(1.0, 1.0)
+  profile = Profile { inner: 1000, outer: 1_000_000 * au, dust: earth, gas: 0, ring_count: 500 }
+  rules = Rules { seeds: 700, max_eccentricity: each(0, 999), spacing: :percent(20) }
+  expect_random_agreement(star, profile.spread(star), rules, 1)
+}
+
 // These are small, so that ties, exact fits and empty rings are common.
 type Few = Int where 0 <= it <= 5
 type Near = Int where 1 <= it <= 30
@@ -141,6 +192,7 @@ test "it agrees with the model on tiny disks" (
   seeds: List<SmallSeed>,
   critical_mass: Few,
   least: Near,
+  rng_seed: Int,
 ) {
   var rings = List<Ring>(), edge = 1
   for shape in shapes {
@@ -153,7 +205,9 @@ test "it agrees with the model on tiny disks" (
   orbits = seeds.map(seed => Orbit { radius: seed.radius, eccentricity: seed.tenths * 100 })
 
   // This star weighs 3,329 units, and its frost line is at 8.5.
-  expect_agreement(Star(1e-8, 1e-11), DustDisk(rings), rules, orbits)
+  star = Star(1e-8, 1e-11)
+  expect_agreement(star, DustDisk(rings), rules, orbits)
+  expect_random_agreement(star, DustDisk(rings), Rules { ..rules, seeds: seeds.size }, rng_seed)
 }
 
 test "a merged world that's over its gas limit keeps its gas" {
