@@ -1,4 +1,5 @@
 import ./disk { Ring }
+import ./planet { Body, Collision }
 import ./units { Distance, au }
 
 // Makes a system around the Sun, with a thin ring of dust at each radius.
@@ -43,6 +44,26 @@ test "one merger can set off another" {
   expect system.planets.size == 1
   expect system.planets[0].collisions.map(each => (each.survivor.seed, each.absorbed.seed))
     == [(2, 1), (2, 0)]
+}
+
+test "of two crowding planets that are equally near, the inner one is merged first" {
+  var system = system_of([(au, 9), (2 * au, 1), (3 * au, 9)], Rules { spacing: :gap(1_500_000) })
+  system.drop_at([au, 3 * au, 2 * au])
+  expect system.outline() == [(0, 1_100_000, 10), (1, 3 * au, 9)]
+}
+
+test "a collision records the seed that set it off, and both bodies as they were" {
+  var system = system_of([(au, 10), (2 * au, 30)], Rules { spacing: :gap(2 * au) })
+  system.drop_at([au])
+  expect system.drop_seed(Orbit { radius: 9 * au }) == :no_dust
+  expect system.drop_seed(Orbit { radius: 2 * au, eccentricity: 100 }) == :took_root
+  expect system.planets[0].collisions == [
+    Collision {
+      during_seed: 2,
+      survivor: Body { seed: 2, orbit: Orbit { radius: 2 * au, eccentricity: 100 }, mass: 30 },
+      absorbed: Body { seed: 0, orbit: Orbit { radius: au }, mass: 10 },
+    },
+  ]
 }
 
 test "two giants that crowd each other merge, even if the planet between them has room" {

@@ -1,13 +1,27 @@
 // Compares the package with a slow, plain version of the rules in README.md, after every seed. The
 // model looks at every ring and every planet each time, and calls none of the package's code.
 import accrete {
-  DustDisk, Eccentricity, Orbit, Profile, Ring, Rules, Landing, Spacing, Star, System, au, earth,
+  Body, Collision, DustDisk, Eccentricity, Orbit, Profile, Ring, Rules, Landing, Spacing, Star,
+  System, au, earth,
 }
 import random { Rng }
 
-data World { seed: Int, radius: Int, eccentricity: Int, rock: Int, ice: Int, gas: Int, hits: Int }
+data World {
+  seed: Int,
+  radius: Int,
+  eccentricity: Int,
+  rock: Int = 0,
+  ice: Int = 0,
+  gas: Int = 0,
+  // Where its collisions are in the model's log.
+  hits: List<Int> = [],
+}
 
 fn World.mass(self) -> Int { @rock + @ice + @gas }
+
+fn World.snapshot(self) -> Body {
+  Body { seed: @seed, orbit: Orbit { radius: @radius, eccentricity: @eccentricity }, mass: @mass() }
+}
 
 data Model {
   star: Star,
@@ -15,6 +29,8 @@ data Model {
   rings: List<Ring>,
   worlds: List<World> = [],
   seeds_dropped: Int = 0,
+  // Every collision in the system, as it happened.
+  log: List<Collision> = [],
 }
 
 // Games keep their random seeds, so the order of the draws matters too.
@@ -33,22 +49,13 @@ fn Model.drop(edit self, orbit: Orbit) -> Landing {
     return :no_dust
   }
 
-  var world = World {
-    seed,
-    radius: orbit.radius,
-    eccentricity: orbit.eccentricity,
-    rock: 0,
-    ice: 0,
-    gas: 0,
-    hits: 0,
-  }
-
+  var world = World { seed, radius: orbit.radius, eccentricity: orbit.eccentricity }
   loop {
     while @gather(edit world) {}
     crowding = @worlds.filter(other => @are_crowded(world, other))
     other = crowding.min_by(each => (each.radius - world.radius).abs()) else break
     @worlds.retain(each => each.seed != other.seed)
-    world = joined(world, other)
+    world = @collide(world, other, seed)
   }
 
   @worlds.push(world)
@@ -100,31 +107,34 @@ fn Model.are_crowded(self, a: World, b: World) -> Bool {
   }
 }
 
-fn joined(a: World, b: World) -> World {
-  total = a.mass() + b.mass()
+fn Model.collide(edit self, a: World, b: World, during_seed: Int) -> World {
+  by_rank = [a.snapshot(), b.snapshot()].sorted_by(body => (-body.mass, body.seed))
+  @log.push(Collision { during_seed, survivor: by_rank[0], absorbed: by_rank[1] })
   World {
-    seed: if (a.mass(), -a.seed) > (b.mass(), -b.seed) { a.seed } else { b.seed },
-    radius: (a.radius * a.mass() + b.radius * b.mass()) / total,
-    eccentricity: (a.eccentricity * a.mass() + b.eccentricity * b.mass()) / total,
+    seed: by_rank[0].seed,
+    radius: mean(a.radius, a.mass(), b.radius, b.mass()),
+    eccentricity: mean(a.eccentricity, a.mass(), b.eccentricity, b.mass()),
     rock: a.rock + b.rock,
     ice: a.ice + b.ice,
     gas: a.gas + b.gas,
-    hits: a.hits + b.hits + 1,
+    hits: (a.hits + b.hits + [@log.size - 1]).sorted(),
   }
+}
+
+fn mean(a: i128, a_mass: i128, b: i128, b_mass: i128) -> Int {
+  Int((a * a_mass + b * b_mass) / (a_mass + b_mass))
 }
 
 fn Model.expect_same(self, system: System) {
   expect system.seeds_dropped == @seeds_dropped
   expect system.disk.rings == @rings
-  expect @worlds == system.planets.map(planet => World {
-    seed: planet.seed,
-    radius: planet.orbit.radius,
-    eccentricity: planet.orbit.eccentricity,
-    rock: planet.rock,
-    ice: planet.ice,
-    gas: planet.gas,
-    hits: planet.collisions.size,
-  })
+  expect system.planets.size == @worlds.size
+  for at, planet in system.planets {
+    world = @worlds[at]
+    expect Body { seed: planet.seed, orbit: planet.orbit, mass: planet.mass() } == world.snapshot()
+    expect (planet.rock, planet.ice, planet.gas) == (world.rock, world.ice, world.gas)
+    expect planet.collisions == world.hits.map(hit => @log[hit])
+  }
 }
 
 fn expect_agreement(star: Star, disk: DustDisk, rules: Rules, orbits: [Orbit]) {
