@@ -41,6 +41,10 @@ test "gas is taken up to a limit" {
   expect disk.dust == 44
 }
 
+test "a gap of one unit ends a belt" {
+  expect DustDisk([ring(10, 20), ring(21, 30)]).belts().size == 2
+}
+
 test "a belt ends at a gap between rings, or at a ring that has only gas" {
   var disk = four_rings()
   expect disk.belts()

@@ -88,10 +88,38 @@ test "each kind begins at its threshold" {
   expect kind_of(earth, 0, earth) == :gas_dwarf and kind_of(earth, 0, earth + 1) == :gas_giant
 }
 
+test "the icy quarter is of a planet's dust, and a dwarf's limit is on its whole mass" {
+  expect kind_of(3 * earth, earth, 4 * earth) == :ice_giant
+  expect kind_of(3 * earth + 1, earth, 4 * earth) == :gas_dwarf
+  expect kind_of(3 * earth, earth, 1) == :icy
+  expect kind_of(49_999, 0, 1) == :rocky and kind_of(0, 49_999, 0) == :dwarf
+  expect kind_of(19, 0, 1) == :gas_dwarf and kind_of(1, 0, 2) == :gas_giant
+}
+
 test "Venus is hot, the Earth and Mars are temperate, and Ceres is cold" {
   planets =
     [723_000, au, 1_524_000, 2_770_000].map(radius => Planet { ..seed(), orbit: Orbit { radius } })
 
   expect planets.map(planet => planet.climate()) == [:hot, :temperate, :temperate, :cold]
   expect planets.map(planet => planet.year().to_fixed(2)) == ["0.61", "1.00", "1.88", "4.61"]
+}
+
+test "the Sun's temperate zone runs from 0.756 to 1.530 AU, to the unit" {
+  // A black ball is 320 K at 756,356.3 units from the Sun, and 225 K at 1,529,894.1.
+  planets = [756_356, 756_357, 1_529_894, 1_529_895].map(radius => Planet {
+    ..seed(),
+    orbit: Orbit { radius },
+  })
+
+  expect planets.map(planet => planet.climate()) == [:hot, :temperate, :temperate, :cold]
+}
+
+test "exactly 225 K and exactly 320 K are temperate" {
+  kelvins = each(225.0, 320.0)
+  planet = Planet { ..seed(), star: Star(1.0, (kelvins / 278.3).pow(4.0)) }
+  expect planet.temperature() == kelvins and planet.climate() == :temperate
+}
+
+test "a dark star's planets are cold, however near" {
+  expect Planet.from_seed(Star(1.0, 0.0), 0, Orbit { radius: 1 }).climate() == :cold
 }

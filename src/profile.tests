@@ -14,10 +14,30 @@ test "a falloff of 0 fills rings by their area" {
   expect profile.spread(dark).rings.map(ring => ring.dust) == [3, 12]
 }
 
+test "a negative falloff makes the outer rings denser" {
+  // The areas are as 1 to 4, and the densities as 1 to 2.
+  profile = Profile { inner: 100, outer: 400, dust: 90, gas: 900, falloff: -1.0, ring_count: 2 }
+  expect profile.spread(dark).rings.map(ring => (ring.dust, ring.gas)) == [(10, 100), (80, 800)]
+}
+
 test "there's twice the dust beyond the frost line, and no more gas" {
   profile = Profile { inner: au, outer: 9 * au, dust: 30, gas: 30, falloff: 2.0, ring_count: 2 }
   rings = profile.spread(Star(1.0, 1.0)).rings
   expect rings.map(ring => (ring.dust, ring.gas)) == [(10, 15), (20, 15)]
+}
+
+test "a ring gets twice the dust if it starts on the frost line, and not if it starts just inside" {
+  (edge, dust) = each((2_700_000, [10, 20]), (2_699_998, [15, 15]))
+  profile = Profile {
+    inner: edge / 2,
+    outer: edge * 2,
+    dust: 30,
+    gas: 0,
+    falloff: 2.0,
+    ring_count: 2,
+  }
+
+  expect profile.spread(Star(1.0, 1.0)).rings.map(ring => ring.dust) == dust
 }
 
 test "impossible profiles are refused" {
@@ -34,6 +54,17 @@ test "an extreme falloff puts everything at one edge" {
   profile = Profile { inner: 1, outer: 1_000_000 * au, dust: max_mass, gas: 0 }
   expect Profile { ..profile, falloff: 1e308 }.spread(dark).rings[0].dust == max_mass
   expect Profile { ..profile, falloff: -1e308 }.spread(dark).rings[999].dust == max_mass
+}
+
+test "a typical disk's distances go with the star's mass, and its masses with the cube root" {
+  (suns, inner, outer, dust, gas) = each(
+    (0.125, 37_500, 5_625_000, 27_500_000, 1000 * earth),
+    (1.0, 300_000, 45 * au, 55 * earth, 2000 * earth),
+    (8.0, 2_400_000, 360 * au, 110 * earth, 4000 * earth),
+  )
+
+  expect Profile.typical(Star(suns, 1.0))
+    == Profile { inner, outer, dust, gas, falloff: 1.8, ring_count: 1000 }
 }
 
 test "every star has a typical disk" {

@@ -5,6 +5,11 @@ test "the Sun gives the years that the planets have" {
   expect (star.year_at(5_203_000) - 11.86).abs() < 0.01
 }
 
+test "a Sun is 332,946 Earths, and warms a black ball at 1 AU to 278.3 K" {
+  expect Star(1.0, 1.0).mass == 332_946_000_000
+  expect Star(1.0, 1.0).temperature_at(au) == 278.3
+}
+
 test "TRAPPIST-1 gives its planet e the measured year and temperature" {
   star = Star(0.0898, 0.000553)
   expect (star.year_at(29_250) * 365.25 - 6.10).abs() < 0.01
