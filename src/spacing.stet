@@ -22,6 +22,7 @@ pub type Spacing =
 // they can't under any rule.
 internal fn Spacing.allows(self, inner: Body, outer: Body, star_mass: StarMass) -> Bool {
   claim if result { are_apart(self, inner, outer, star_mass) }
+  claim if are_clearly_apart(self, inner, outer, star_mass) { result }
   claim if self is not :hill_radii(_) { result == are_apart(self, inner, outer, star_mass) }
 
   farthest = inner.orbit.radius * (1000 + inner.orbit.eccentricity)
@@ -42,6 +43,7 @@ internal fn Spacing.allows(self, inner: Body, outer: Body, star_mass: StarMass) 
 fn spans_hill_radii(count: HillRadii, inner: Body, outer: Body, star_mass: StarMass) -> Bool {
   require inner.orbit.radius < outer.orbit.radius
   claim if result { are_hill_spaced(count, inner, outer, star_mass) }
+  claim if are_clearly_hill_spaced(count, inner, outer, star_mass) { result }
 
   twice_gap: i128 = 2 * (outer.orbit.radius - inner.orbit.radius)
   span = i128(count) * (outer.orbit.radius + inner.orbit.radius)
@@ -50,6 +52,7 @@ fn spans_hill_radii(count: HillRadii, inner: Body, outer: Body, star_mass: StarM
   prove 0 <= fraction <= 2 * hill_scale
 
   proof rounding_down_is_safe(fraction, twice_gap, span, masses, star_mass)
+  proof rounding_down_loses_under_a_step(fraction, twice_gap, span, masses, star_mass)
   fraction * fraction * fraction * 3 * star_mass >= masses * hill_scale * hill_scale * hill_scale
 }
 
@@ -66,10 +69,24 @@ pub spec fn are_apart(spacing: Spacing, inner: Body, outer: Body, star_mass: Int
     }
 }
 
+// They're apart, and not by so little that rounding leaves it in doubt. Only the Hill rule rounds.
+pub spec fn are_clearly_apart(spacing: Spacing, inner: Body, outer: Body, star_mass: Int) -> Bool {
+  are_apart(spacing, inner, outer, star_mass)
+    and if spacing is :hill_radii(count) { are_clearly_hill_spaced(count, inner, outer, star_mass) }
+}
+
 // gap >= count * (sum of radii / 2) * cube root of (masses / (3 * star_mass)), cubed.
 spec fn are_hill_spaced(count: Int, inner: Body, outer: Body, star_mass: Int) -> Bool {
   cube(2 * (outer.orbit.radius - inner.orbit.radius)) * 3 * star_mass
     >= cube(count * (outer.orbit.radius + inner.orbit.radius)) * (inner.mass + outer.mass)
+}
+
+// The same, with 0.0000001 added to the cube root.
+spec fn are_clearly_hill_spaced(count: Int, inner: Body, outer: Body, star_mass: Int) -> Bool {
+  twice_gap = 2 * (outer.orbit.radius - inner.orbit.radius)
+  span = count * (outer.orbit.radius + inner.orbit.radius)
+  cube(twice_gap * 10_000_000 - span) * 3 * star_mass
+    >= cube(span * 10_000_000) * (inner.mass + outer.mass)
 }
 
 spec fn cube(n: Int) -> Int { n * n * n }
@@ -83,7 +100,22 @@ proof fn rounding_down_is_safe(fraction: Int, gap: Int, span: Int, masses: Int, 
   cube_grows(fraction * span, gap * hill_scale)
 }
 
+proof fn rounding_down_loses_under_a_step(
+  fraction: Int,
+  gap: Int,
+  span: Int,
+  masses: Int,
+  star_mass: Int,
+) {
+  require span > 0, star_mass > 0, gap * hill_scale - span <= fraction * span
+  claim if cube(gap * hill_scale - span) * 3 * star_mass >= cube(span * hill_scale) * masses {
+    cube(fraction) * 3 * star_mass >= masses * cube(hill_scale)
+  }
+
+  cube_grows(gap * hill_scale - span, fraction * span)
+}
+
 proof fn cube_grows(small: Int, large: Int) {
-  require 0 <= small <= large
+  require small <= large
   claim cube(small) <= cube(large)
 }

@@ -26,6 +26,16 @@ test "no rule allows orbits that touch" {
   expect spacing.allows(body(au, 1, 499), body(2 * au, 1, 250), sun)
 }
 
+test "the Hill rule may be met exactly, but a pair that's in doubt at seven places is refused" {
+  // The two weigh an eighth of three times the star, so a Hill radius is half their mean radius.
+  expect Spacing.hill_radii(1).allows(body(3000, 1), body(5000, 2), 8)
+  expect not Spacing.hill_radii(1).allows(body(3000, 1), body(4999, 2), 8)
+
+  // Here it's a third, which has no end to its places.
+  expect not Spacing.hill_radii(1).allows(body(5 * au, 1), body(7 * au, 2), 27)
+  expect Spacing.hill_radii(1).allows(body(5 * au, 1), body(7 * au + 1, 2), 27)
+}
+
 test "the Hill rule works at the limits of its numbers" {
   expect Spacing.hill_radii(1).allows(body(1, max_mass), body(max_distance, max_mass), max_mass)
   expect not Spacing.hill_radii(Int.max_value()).allows(body(1), body(max_distance), max_mass)

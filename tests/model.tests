@@ -101,10 +101,21 @@ fn Model.are_crowded(self, a: World, b: World) -> Bool {
     :gap(least) => gap < least
     :percent(percent) => gap * 100 < percent * min(a.radius, b.radius)
     :hill_radii(count) => {
-      share = F64(a.mass() + b.mass()) / (3.0 * F64(@star.mass))
-      F64(gap) < F64(count) * share.cbrt() * F64(a.radius + b.radius) / 2.0
+      root = hill_root(a.mass() + b.mass(), @star.mass)
+      i128(gap) * 2 * 10_000_000 < i128(count) * root * (a.radius + b.radius)
     }
   }
+}
+
+// The cube root of the masses over three times the star's, in ten-millionths and rounded up.
+fn hill_root(masses: i128, star_mass: i128) -> i128 {
+  estimate = (F64(masses) / (3.0 * F64(star_mass))).cbrt() * 1e7
+  var root: i128 = (estimate.to_int() else panic("a finite root")) - 1
+  while root * root * root * 3 * star_mass < masses * 10_000_000 * 10_000_000 * 10_000_000 {
+    root += 1
+  }
+
+  root
 }
 
 fn Model.collide(edit self, a: World, b: World, during_seed: Int) -> World {
@@ -176,10 +187,14 @@ test "it agrees with the model on a typical disk" {
   }
 }
 
-test "random seeds agree with the model on a typical disk" (rng_seed: Int, most: Eccentricity) {
+test "random seeds agree with the model on a typical disk" (
+  rng_seed: Int,
+  most: Eccentricity,
+  count: Near,
+) {
   star = Star(1.0, 1.0)
   disk = Profile { ..Profile.typical(star), ring_count: 100 }.spread(star)
-  rules = Rules { seeds: 40, max_eccentricity: most }
+  rules = Rules { spacing: :hill_radii(count), seeds: 40, max_eccentricity: most }
   expect_random_agreement(star, disk, rules, rng_seed)
 }
 
@@ -211,7 +226,8 @@ test "it agrees with the model on tiny disks" (
     rings.push(Ring { inner, outer: edge, dust: shape.dust, gas: shape.gas })
   }
 
-  rules = Rules { spacing: each(Spacing.gap(least), Spacing.percent(least * 10)), critical_mass }
+  spacing = each(Spacing.gap(least), Spacing.percent(least * 10), Spacing.hill_radii(least))
+  rules = Rules { spacing, critical_mass }
   orbits = seeds.map(seed => Orbit { radius: seed.radius, eccentricity: seed.tenths * 100 })
 
   // This star weighs 3,329 units, and its frost line is at 8.5.
