@@ -2,8 +2,8 @@
 import random { Rng }
 import ./disk { Belt, DustDisk, Ring }
 import ./orbit { Eccentricity, Orbit }
-import ./planet { Planet, merge }
-import ./spacing { Spacing, are_apart }
+import ./planet { Body, Collision, Planet, merge }
+import ./spacing { Spacing, are_apart, are_clearly_apart }
 import ./star { Star, StarMass }
 import ./units { Mass, earth, max_mass }
 
@@ -35,6 +35,9 @@ pub type System {
   claim every planet in @planets { planet.dust() > 0 }
   claim are_all_apart(@planets, @rules.spacing, @star.mass)
   claim every planet in @planets { is_clear_of_dust(planet.orbit, @disk.rings) }
+  claim every planet in @planets {
+    were_all_crowded(planet.collisions, @rules.spacing, @star.mass)
+  }
 
 // Starts a system that has no planets yet.
 pub fn System.new(star: Star, take disk: DustDisk, rules: Rules = Rules {}) -> System {
@@ -73,6 +76,11 @@ pub fn System.drop_seed(edit self, orbit: Orbit) -> Landing {
     invariant body.dust() > 0 or @disk.has_dust_at(body.orbit.radius)
     invariant are_all_apart(@planets, @rules.spacing, @star.mass)
     invariant every planet in @planets { is_clear_of_dust(planet.orbit, @disk.rings) }
+    invariant every planet in @planets {
+      were_all_crowded(planet.collisions, @rules.spacing, @star.mass)
+    }
+
+    invariant were_all_crowded(body.collisions, @rules.spacing, @star.mass)
     decreases @planets.size
 
     body.sweep(edit @disk, @rules.critical_mass)
@@ -105,7 +113,10 @@ fn nearest_crowding(
   spacing: Spacing,
   star_mass: StarMass,
 ) -> Size? {
-  claim if result is some(at) { at < planets.size }
+  claim if result is some(at) {
+    at < planets.size and are_crowded(spacing, planets[at].body(), body.body(), star_mass)
+  }
+
   claim if result is none {
     every planet in planets {
       are_apart(spacing, planet.body(), body.body(), star_mass)
@@ -134,6 +145,19 @@ spec fn are_all_apart(planets: [Planet], spacing: Spacing, star_mass: Int) -> Bo
     every i in 0..j {
       are_apart(spacing, planets[i].body(), planets[j].body(), star_mass)
     }
+  }
+}
+
+// Whichever is the inner one, the rule doesn't clearly give them room.
+spec fn are_crowded(spacing: Spacing, a: Body, b: Body, star_mass: Int) -> Bool {
+  not are_clearly_apart(spacing, a, b, star_mass)
+    and not are_clearly_apart(spacing, b, a, star_mass)
+}
+
+// No two bodies were merged that had room to stay apart.
+spec fn were_all_crowded(collisions: [Collision], spacing: Spacing, star_mass: Int) -> Bool {
+  every each in collisions {
+    are_crowded(spacing, each.survivor, each.absorbed, star_mass)
   }
 }
 

@@ -42,7 +42,7 @@ pub fn Planet.dust(self) -> Mass { @rock + @ice }
 pub fn Planet.mass(self) -> Mass { @rock + @ice + @gas }
 
 internal fn Planet.body(self) -> Body {
-  claim result.orbit == @orbit and result.mass == @rock + @ice + @gas
+  claim result.seed == @seed and result.orbit == @orbit and result.mass == @rock + @ice + @gas
 
   Body { seed: @seed, orbit: @orbit, mass: @mass() }
 }
@@ -141,6 +141,17 @@ internal fn merge(take a: Planet, take b: Planet, during_seed: Int) -> Planet {
   claim result.rock == old a.rock + old b.rock and result.ice == old a.ice + old b.ice
   claim result.gas == old a.gas + old b.gas
   claim result.collisions.size == old a.collisions.size + old b.collisions.size + 1
+
+  // The last collision is this one, and the others are all that the two had.
+  spec latest = result.collisions[result.collisions.size - 1]
+  claim latest.during_seed == during_seed and latest.survivor.seed == result.seed
+  claim (latest.survivor, latest.absorbed) == ((old a).body(), (old b).body())
+    or (latest.survivor, latest.absorbed) == ((old b).body(), (old a).body())
+  claim latest.survivor.mass >= latest.absorbed.mass
+  claim is_permutation(
+    result.collisions[..result.collisions.size - 1],
+    old a.collisions + old b.collisions,
+  )
 
   a_survives = a.mass() > b.mass() or (a.mass() == b.mass() and a.seed < b.seed)
   (survivor, absorbed) = if a_survives { (a.body(), b.body()) } else { (b.body(), a.body()) }
