@@ -1,6 +1,6 @@
 // A planetary system, which grows one seed at a time.
 import random { Rng }
-import ./disk { Belt, DustDisk, Ring }
+import ./disk { Band, Belt, DustDisk, Ring, has_gained_no_dust, touches }
 import ./orbit { Eccentricity, Orbit }
 import ./planet { Body, Collision, Planet, merge }
 import ./spacing { Spacing, are_apart, are_clearly_apart }
@@ -35,6 +35,7 @@ pub type System {
   claim every planet in @planets { planet.dust() > 0 }
   claim are_all_apart(@planets, @rules.spacing, @star.mass)
   claim every planet in @planets { is_clear_of_dust(planet.orbit, @disk.rings) }
+  claim every planet in @planets { has_no_dust_in(planet.reach(), @disk.rings) }
   claim every planet in @planets {
     were_all_crowded(planet.collisions, @rules.spacing, @star.mass)
   }
@@ -62,6 +63,10 @@ pub fn System.drop_seed(edit self, orbit: Orbit) -> Landing {
   claim @starting_mass == old @starting_mass and @rules == old @rules
   claim identical(@star, old @star)
   claim (result is :took_root) == (old @disk).has_dust_at(orbit.radius)
+  claim if result is :no_dust { @disk == old @disk and identical(@planets, old @planets) }
+  claim has_gained_no_dust(old @disk.rings, @disk.rings)
+  claim never uses DustDisk.take_dust except [Planet.sweep]
+  claim never uses DustDisk.take_gas except [Planet.sweep]
 
   seed = @seeds_dropped
   @seeds_dropped += 1
@@ -76,6 +81,8 @@ pub fn System.drop_seed(edit self, orbit: Orbit) -> Landing {
     invariant body.dust() > 0 or @disk.has_dust_at(body.orbit.radius)
     invariant are_all_apart(@planets, @rules.spacing, @star.mass)
     invariant every planet in @planets { is_clear_of_dust(planet.orbit, @disk.rings) }
+    invariant every planet in @planets { has_no_dust_in(planet.reach(), @disk.rings) }
+    invariant has_gained_no_dust(old @disk.rings, @disk.rings)
     invariant every planet in @planets {
       were_all_crowded(planet.collisions, @rules.spacing, @star.mass)
     }
@@ -166,4 +173,8 @@ spec fn is_clear_of_dust(orbit: Orbit, rings: [Ring]) -> Bool {
   every ring in rings {
     ring.dust == 0 or ring.outer <= orbit.nearest() or orbit.farthest() < ring.inner
   }
+}
+
+spec fn has_no_dust_in(band: Band, rings: [Ring]) -> Bool {
+  every ring in rings { ring.dust == 0 or not touches(band, ring) }
 }

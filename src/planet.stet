@@ -1,7 +1,7 @@
 // A body that grows from a seed by sweeping the disk.
-import ./disk { Band, DustDisk, has_gained_no_dust, touches }
+import ./disk { Band, DustDisk, Ring, has_gained_no_dust, touches }
 import ./orbit { Orbit }
-import ./star { Star }
+import ./star { Star, StarMass }
 import ./units { Mass, earth, max_distance, max_mass }
 
 // Dust has slightly eccentric orbits of its own, so even a seed with no mass meets the dust that's
@@ -69,16 +69,24 @@ pub fn Planet.kind(self) -> Kind {
   if is_icy { :icy } else { :rocky }
 }
 
-// The distances from which the planet gathers. As in Dole's model, its pull extends its orbit by
-// the fourth root of its share of the star's mass.
-internal fn Planet.reach(self) -> Band {
-  claim result.inner <= @orbit.nearest() and @orbit.farthest() <= result.outer
+internal fn Planet.reach(self) -> Band { reach_of(@orbit, @mass(), @star.mass) }
 
-  pull = (F64(@mass()) / F64(@star.mass)).sqrt().sqrt()
+// The distances from which a body gathers. As in Dole's model, its pull extends its orbit by the
+// fourth root of its share of the star's mass.
+fn reach_of(orbit: Orbit, mass: Mass, star_mass: StarMass) -> Band {
+  claim result.inner <= orbit.nearest() and orbit.farthest() <= result.outer
+
+  pull = (F64(mass) / F64(star_mass)).sqrt().sqrt()
 
   // No ring lies farther away than max_distance.
-  margin = (F64(@orbit.radius) * (dust_wander + pull)).to_int_clamped(0, max_distance)
-  Band { inner: @orbit.nearest() - margin, outer: @orbit.farthest() + margin }
+  margin = (F64(orbit.radius) * (dust_wander + pull)).to_int_clamped(0, max_distance)
+  Band { inner: orbit.nearest() - margin, outer: orbit.farthest() + margin }
+}
+
+// The planet reaches the ring, or did when it was lighter. That a reach never shrinks is only
+// tested, since the prover can't compare two rounded square roots.
+spec fn Planet.has_reached(self, ring: Ring) -> Bool {
+  any mass in 0..=@mass() { touches(reach_of(@orbit, mass, @star.mass), ring) }
 }
 
 // Gathers what's within reach, again and again as the reach widens, until there's no more to gain.
@@ -93,6 +101,7 @@ internal fn Planet.sweep(edit self, edit disk: DustDisk, critical_mass: Mass) {
   }
 
   claim has_gained_no_dust(old disk.rings, disk.rings)
+  claim every at, ring in old disk.rings { disk.rings[at] == ring or @has_reached(ring) }
   claim if (old disk).has_dust_at(@orbit.radius) { @dust() > 0 }
   claim @orbit == old @orbit and @collisions == old @collisions
 
@@ -104,6 +113,7 @@ internal fn Planet.sweep(edit self, edit disk: DustDisk, critical_mass: Mass) {
     invariant @dust() > 0
       or disk.has_dust_at(@orbit.radius) == (old disk).has_dust_at(@orbit.radius)
     invariant has_gained_no_dust(old disk.rings, disk.rings)
+    invariant every at, ring in old disk.rings { disk.rings[at] == ring or @has_reached(ring) }
     decreases disk.dust + disk.gas
 
     mass_before = @mass()

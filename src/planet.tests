@@ -14,6 +14,14 @@ test "a seed reaches a little past both ends of its orbit" {
     == Band { inner: 670_000, outer: 1_330_000 }
 }
 
+test "a heavier body never reaches less far" (orbit: Orbit, a: Mass, b: Mass, star: StarMass) {
+  heavy = max(a, b)
+  light = each(min(a, b), max(heavy - 1, 0))
+  before = reach_of(orbit, light, star)
+  after = reach_of(orbit, heavy, star)
+  expect after.inner <= before.inner and before.outer <= after.outer
+}
+
 test "the reach widens as the body grows, until it finds nothing new" {
   // One Earth reaches 1.1216 AU, and two reach 1.1295 AU.
   var disk =
