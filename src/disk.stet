@@ -63,10 +63,12 @@ pub fn DustDisk.has_dust_at(self, radius: Distance) -> Bool {
 // Lists the belts from the star outward.
 pub fn DustDisk.belts(self) -> List<Belt> {
   claim result.sum(belt => belt.dust) == @dust
+  claim are_belts_of(result, @rings)
 
   var belts = List<Belt>()
   for at, ring in @rings {
     invariant belts.sum(belt => belt.dust) == @rings[..at].sum(each => each.dust)
+    invariant are_belts_of(belts, @rings[..at])
 
     if ring.dust == 0 { continue }
     if edit belts.last() is some(belt) and belt.outer == ring.inner {
@@ -153,6 +155,26 @@ pub spec fn has_gained_no_dust(before: [Ring], after: [Ring]) -> Bool {
       and ring.outer == before[at].outer
       and ring.dust <= before[at].dust
   }
+}
+
+// The belts cover just the distances that have dust, and each holds the dust of its rings. They're
+// in order with gaps between them, so none could be longer.
+pub spec fn are_belts_of(belts: [Belt], rings: [Ring]) -> Bool {
+  cover_just_the_dust = every radius: Distance {
+    belts.any(belt => belt.inner <= radius < belt.outer)
+      == rings.any(ring => ring.inner <= radius < ring.outer and ring.dust > 0)
+  }
+
+  hold_their_dust = every belt in belts { belt.dust == dust_between(belt.inner, belt.outer, rings) }
+  have_gaps = every i, belt in belts {
+    belt.inner < belt.outer and every j in 0..i { belts[j].outer < belt.inner }
+  }
+
+  cover_just_the_dust and hold_their_dust and have_gaps
+}
+
+spec fn dust_between(inner: Int, outer: Int, rings: [Ring]) -> Int {
+  rings.sum(ring => if inner <= ring.inner and ring.outer <= outer { ring.dust } else { 0 })
 }
 
 spec fn are_in_order(rings: [Ring]) -> Bool {

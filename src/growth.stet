@@ -1,6 +1,6 @@
 // A planetary system, which grows one seed at a time.
 import random { Rng }
-import ./disk { Band, Belt, DustDisk, Ring, has_gained_no_dust, touches }
+import ./disk { Band, Belt, DustDisk, Ring, are_belts_of, has_gained_no_dust, touches }
 import ./orbit { Eccentricity, Orbit }
 import ./planet { Body, Collision, Planet, merge }
 import ./spacing { Spacing, are_apart, are_clearly_apart }
@@ -52,6 +52,15 @@ pub fn System.new(star: Star, take disk: DustDisk, rules: Rules = Rules {}) -> S
 pub fn System.belts(self) -> List<Belt> {
   claim @planets.sum(planet => planet.mass()) + result.sum(belt => belt.dust) + @disk.gas
     == @starting_mass
+
+  claim are_belts_of(result, @disk.rings)
+
+  // No planet's orbit passes through a belt.
+  claim every planet in @planets {
+    every belt in result {
+      belt.outer <= planet.orbit.nearest() or planet.orbit.farthest() < belt.inner
+    }
+  }
 
   @disk.belts()
 }
