@@ -39,10 +39,15 @@ pub type System {
   claim every planet in @planets {
     were_all_crowded(planet.collisions, @rules.spacing, @star.mass)
   }
+  // No seed is named twice, or before it's dropped. `drop_seed` claims that none is lost.
+  claim every seed: Int {
+    times_named(@planets, seed) <= Int(0 <= seed < @seeds_dropped)
+  }
 
 // Starts a system that has no planets yet.
 pub fn System.new(star: Star, take disk: DustDisk, rules: Rules = Rules {}) -> System {
   claim result.starting_mass == (old disk).mass() and result.rules == rules
+  claim result.disk == old disk and result.planets.is_empty() and result.seeds_dropped == 0
 
   starting_mass = disk.mass()
   System { star, rules, planets: [], disk, starting_mass, seeds_dropped: 0 }
@@ -74,6 +79,15 @@ pub fn System.drop_seed(edit self, orbit: Orbit) -> Landing {
   claim (result is :took_root) == (old @disk).has_dust_at(orbit.radius)
   claim if result is :no_dust { @disk == old @disk and identical(@planets, old @planets) }
   claim has_gained_no_dust(old @disk.rings, @disk.rings)
+
+  // This seed is named once if it took root, and every other seed as often as it was.
+  claim @seeds_dropped == old @seeds_dropped + 1
+  claim every number: Int {
+    times_named(@planets, number)
+      == times_named(old @planets, number)
+        + Int(result is :took_root and number == old @seeds_dropped)
+  }
+
   claim never uses DustDisk.take_dust except [Planet.sweep]
   claim never uses DustDisk.take_gas except [Planet.sweep]
 
@@ -97,6 +111,11 @@ pub fn System.drop_seed(edit self, orbit: Orbit) -> Landing {
     }
 
     invariant were_all_crowded(body.collisions, @rules.spacing, @star.mass)
+    invariant every number: Int {
+      times_named(@planets, number) + body.times_named(number)
+        == times_named(old @planets, number) + Int(number == seed)
+    }
+
     decreases @planets.size
 
     body.sweep(edit @disk, @rules.critical_mass)
@@ -186,4 +205,9 @@ spec fn is_clear_of_dust(orbit: Orbit, rings: [Ring]) -> Bool {
 
 spec fn has_no_dust_in(band: Band, rings: [Ring]) -> Bool {
   every ring in rings { ring.dust == 0 or not touches(band, ring) }
+}
+
+// How many planets grew from this seed, plus how many recorded collisions absorbed it.
+spec fn times_named(planets: [Planet], seed: Int) -> Int {
+  planets.sum(planet => planet.times_named(seed))
 }

@@ -103,7 +103,7 @@ internal fn Planet.sweep(edit self, edit disk: DustDisk, critical_mass: Mass) {
   claim has_gained_no_dust(old disk.rings, disk.rings)
   claim every at, ring in old disk.rings { disk.rings[at] == ring or @has_reached(ring) }
   claim if (old disk).has_dust_at(@orbit.radius) { @dust() > 0 }
-  claim @orbit == old @orbit and @collisions == old @collisions
+  claim @seed == old @seed and @orbit == old @orbit and @collisions == old @collisions
 
   loop {
     invariant @dust() + disk.dust == (old self).dust() + old disk.dust
@@ -145,12 +145,21 @@ fn gas_capacity(dust: Mass, critical_mass: Mass) -> Mass {
   Int(min(excess * excess / earth + 1, max_mass))
 }
 
+// How often the planet names a seed, as its own or as that of a body that it absorbed.
+pub spec fn Planet.times_named(self, seed: Int) -> Int {
+  Int(@seed == seed) + @collisions.count(collision => collision.absorbed.seed == seed)
+}
+
 // Joins two planets. The heavier one survives, or the older one if they weigh the same.
 internal fn merge(take a: Planet, take b: Planet, during_seed: Int) -> Planet {
   proved require 0 < a.mass() + b.mass() <= max_mass
   claim result.rock == old a.rock + old b.rock and result.ice == old a.ice + old b.ice
   claim result.gas == old a.gas + old b.gas
   claim result.collisions.size == old a.collisions.size + old b.collisions.size + 1
+
+  claim every seed: Int {
+    result.times_named(seed) == (old a).times_named(seed) + (old b).times_named(seed)
+  }
 
   // The last collision is this one, and the others are all that the two had.
   spec latest = result.collisions[result.collisions.size - 1]
