@@ -50,11 +50,15 @@ pub type System = growth.System
 pub type Rules = growth.Rules
 pub type Landing = growth.Landing
 
-// Grows a system by dropping `rules.seeds` random seeds into the disk.
-pub fn grow(star: Star, take disk: DustDisk, edit rng: Rng, rules: Rules = Rules {}) -> System {
+// Grows a system by dropping `rules.seeds` random seeds into the disk. It uses no port, such as the
+// clock, so the same arguments always grow the same system.
+pub fn grow(star: Star, take disk: DustDisk, edit rng: Rng, rules: Rules = Rules {}) -> System
+    uses nothing {
   claim terminates
   claim result.planets.sum(each => each.mass()) + result.disk.mass() == (old disk).mass()
   claim result.rules == rules and identical(result.star, star)
+  claim result.seeds_dropped == if (old disk).rings.is_empty() { 0 } else { rules.seeds }
+  claim result.keeps_max_eccentricity()
 
   var system = System(star, disk, rules)
   for _ in 0..rules.seeds { _ = system.drop_random_seed(edit rng) }

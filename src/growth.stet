@@ -79,6 +79,9 @@ pub fn System.drop_seed(edit self, orbit: Orbit) -> Landing {
   claim (result is :took_root) == (old @disk).has_dust_at(orbit.radius)
   claim if result is :no_dust { @disk == old @disk and identical(@planets, old @planets) }
   claim has_gained_no_dust(old @disk.rings, @disk.rings)
+  claim if (old self).keeps_max_eccentricity() and orbit.eccentricity <= @rules.max_eccentricity {
+    @keeps_max_eccentricity()
+  }
 
   // This seed is named once if it took root, and every other seed as often as it was.
   claim @seeds_dropped == old @seeds_dropped + 1
@@ -116,6 +119,12 @@ pub fn System.drop_seed(edit self, orbit: Orbit) -> Landing {
         == times_named(old @planets, number) + Int(number == seed)
     }
 
+    invariant if (old self).keeps_max_eccentricity()
+        and orbit.eccentricity <= @rules.max_eccentricity {
+      body.orbit.eccentricity <= @rules.max_eccentricity
+        and every planet in @planets { planet.orbit.eccentricity <= @rules.max_eccentricity }
+    }
+
     decreases @planets.size
 
     body.sweep(edit @disk, @rules.critical_mass)
@@ -131,6 +140,12 @@ pub fn System.drop_seed(edit self, orbit: Orbit) -> Landing {
 // Drops a seed at a random place in a random ring, whether or not that ring still has dust. Rounder
 // orbits are likelier. If the disk has no rings, nothing is dropped.
 pub fn System.drop_random_seed(edit self, edit rng: Rng) -> Landing {
+  claim @seeds_dropped == old @seeds_dropped + Int(not @disk.rings.is_empty())
+  claim before System.drop_seed(system, orbit) {
+    orbit.eccentricity <= system.rules.max_eccentricity
+      and any ring in system.disk.rings { ring.inner <= orbit.radius < ring.outer }
+  }
+
   if @disk.rings.is_empty() { return :no_dust }
   ring = @disk.rings[rng.below(@disk.rings.size)]
   radius = ring.inner + rng.below(ring.outer - ring.inner)
@@ -172,6 +187,11 @@ fn nearest_crowding(
   }
 
   nearest
+}
+
+// No planet's orbit is more eccentric than a random seed's can be.
+pub spec fn System.keeps_max_eccentricity(self) -> Bool {
+  every planet in @planets { planet.orbit.eccentricity <= @rules.max_eccentricity }
 }
 
 // Every pair of planets is spaced by the rule, and not just the neighbors.

@@ -25,6 +25,7 @@ pub fn Orbit.farthest(self) -> Int {
 internal fn Orbit.merged(self, mass: Mass, other: Orbit, other_mass: Mass) -> Orbit {
   require mass + other_mass > 0
   claim min(@radius, other.radius) <= result.radius <= max(@radius, other.radius)
+  claim result.eccentricity <= max(@eccentricity, other.eccentricity)
 
   Orbit {
     radius: weighted_mean(@radius, mass, other.radius, other_mass),

@@ -155,6 +155,7 @@ internal fn merge(take a: Planet, take b: Planet, during_seed: Int) -> Planet {
   proved require 0 < a.mass() + b.mass() <= max_mass
   claim result.rock == old a.rock + old b.rock and result.ice == old a.ice + old b.ice
   claim result.gas == old a.gas + old b.gas
+  claim result.orbit.eccentricity <= max(old a.orbit.eccentricity, old b.orbit.eccentricity)
   claim result.collisions.size == old a.collisions.size + old b.collisions.size + 1
 
   claim every seed: Int {
