@@ -37,6 +37,9 @@ pub DiskError is Shown {
 
 // Makes a disk from rings that are listed from the star outward. There may be gaps between them.
 pub fn DustDisk.new(take rings: List<Ring>) -> DustDisk fails DiskError {
+  claim succeeds
+    == (are_in_order(old rings)
+      and (old rings).sum(ring => ring.dust) + (old rings).sum(ring => ring.gas) <= max_mass)
   claim if succeeds { result.rings == old rings }
 
   var dust = 0, gas = 0

@@ -60,6 +60,14 @@ pub fn Profile.spread(self, star: Star) -> DustDisk fails ProfileError {
 
   claim if succeeds { result.dust == @dust and result.gas == @gas }
 
+  // The rings cover the profile from edge to edge.
+  claim if succeeds {
+    result.rings.size == @ring_count
+      and result.rings[0].inner == @inner
+      and result.rings[@ring_count - 1].outer == @outer
+      and every at in 1..@ring_count { result.rings[at].inner == result.rings[at - 1].outer }
+  }
+
   if @outer - @inner < @ring_count { fail :too_narrow }
   if @dust + @gas > max_mass { fail :too_heavy }
   if not @falloff.is_finite() { fail :bad_falloff(@falloff) }
@@ -76,17 +84,21 @@ pub fn Profile.spread(self, star: Star) -> DustDisk fails ProfileError {
     Ring { inner: edges[at], outer: edges[at + 1], dust: dust[at], gas: gas[at] }
   })
 
-  DustDisk(rings) catch e { panic("a profile's rings make a valid disk, but {e}") }
+  DustDisk(rings) catch _ { never }
 }
 
 // Returns the count + 1 distances at which rings begin and end.
 fn ring_edges(inner: Distance, outer: Distance, count: RingCount) -> List<Distance> {
   require outer - inner >= count
-  claim result.size == count + 1
+  claim result.size == count + 1 and result[0] == inner and result[count] == outer
+  claim are_rising(result)
 
   ratio = F64(outer) / F64(inner)
   var edges: List<Distance> = [inner], edge: Int = inner
   for at in 1..count {
+    invariant edges.size == at and edges[at - 1] == edge and edge <= outer - (count - at) - 1
+    invariant are_rising(edges)
+
     // Where the ideal rings would be thinner than a unit, each one still gets a unit.
     ideal = F64(inner) * ratio.pow(F64(at) / F64(count))
     edge = ideal.round().to_int_clamped(edge + 1, outer - (count - at))
@@ -126,4 +138,10 @@ fn share_out(total: Mass, weights: [F64]) -> List<Mass> {
 
   shares.push(total - given)
   shares
+}
+
+spec fn are_rising(edges: [Distance]) -> Bool {
+  every i, edge in edges {
+    every j in 0..i { edges[j] < edge }
+  }
 }
