@@ -35,21 +35,38 @@ pub ProfileError is Shown {
 // the cube root of that. If it were in proportion, small stars would never have a giant, and one
 // giant would swallow most of every large star's disk.
 pub fn Profile.typical(star: Star) -> Profile {
+  claim result.outer - result.inner >= result.ring_count and result.dust + result.gas <= max_mass
+  claim result.falloff.is_finite()
+
+  mass_factor = cube_root(star.suns())
+
   // The smallest stars would otherwise leave no room for the rings.
   inner = max(scaled(au * 3 / 10, star.suns()), 1)
   Profile {
     inner,
     outer: max(scaled(45 * au, star.suns()), 2 * default_ring_count),
-    dust: scaled(55 * earth, star.suns().cbrt()),
-    gas: scaled(2000 * earth, star.suns().cbrt()),
+    dust: scaled(55 * earth, mass_factor),
+    gas: scaled(2000 * earth, mass_factor),
   }
 }
 
 // The result is small enough to be either a mass or a distance.
 fn scaled(amount: Int, factor: F64) -> Int {
+  require 0.0 <= F64(amount) * factor <= 2e11
   claim 0 <= result <= max_distance
+  claim (F64(result) - F64(amount) * factor).abs() <= 0.6
 
-  (F64(amount) * factor).round().to_int(0, max_distance) else panic("a star is at most 3,004 Suns")
+  (F64(amount) * factor).round().to_int(0, max_distance) else never
+}
+
+// The prover can't follow `cbrt`, so this checks the one thing that's needed of it.
+fn cube_root(suns: F64) -> F64 {
+  require 0.0 <= suns <= 3004.0
+  claim 0.0 <= result <= 15.0
+
+  root = suns.cbrt()
+  if not (0.0 <= root <= 15.0) { panic("the cube root of 0 to 3,004 is from 0 to 15") }
+  root
 }
 
 // Makes the disk. Each ring is wider than the last by the same factor, and beyond the star's frost

@@ -1,3 +1,6 @@
+import ./star { StarMass }
+import ./units { sun }
+
 const dark = Star(1.0, 0.0) catch _ { panic("a valid star") }
 
 test "rings widen by a steady factor, and a falloff of 2 fills them equally" {
@@ -70,6 +73,11 @@ test "a typical disk's distances go with the star's mass, and its masses with th
 test "every star has a typical disk" {
   star = Star(each(3.1e-12, 0.08, 1.0, 150.0, 3003.0), each(0.0, 1.0, 1e300))
   expect Profile.typical(star).spread(star).rings.size == 1000
+}
+
+test "a star of any mass has a typical disk" (mass: StarMass) {
+  star = Star(F64(mass) / F64(sun), 1.0)
+  expect Profile.typical(star).spread(star).dust > 0
 }
 
 test "any profile is refused, or covered edge to edge" (profile: Profile, extra_rings: u8) {

@@ -31,7 +31,11 @@ pub fn Star.new(mass: F64, brightness: F64) -> Star fails StarError {
 }
 
 // The mass as a multiple of the Sun's.
-pub fn Star.suns(self) -> F64 { F64(@mass) / F64(sun) }
+pub fn Star.suns(self) -> F64 {
+  claim 0.0 <= result <= 3004.0
+
+  F64(@mass) / F64(sun)
+}
 
 // The distance, in whole units, from which dust is partly ice.
 pub fn Star.frost_line(self) -> F64 { solar_frost_line * F64(au) * @brightness.sqrt() }
