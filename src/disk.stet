@@ -44,6 +44,11 @@ pub fn DustDisk.new(take rings: List<Ring>) -> DustDisk fails DiskError {
 
   var dust = 0, gas = 0
   for at, ring in rings {
+    // A search from scratch doesn't find these.
+    invariant dust == rings[..at].sum(each => each.dust)
+      and gas == rings[..at].sum(each => each.gas)
+    invariant dust + gas <= max_mass and are_in_order(rings[..at])
+
     if ring.outer <= ring.inner { fail :no_width(at) }
     if at > 0 and ring.inner < rings[at - 1].outer { fail :out_of_order(at) }
     dust += ring.dust

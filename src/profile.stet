@@ -37,6 +37,7 @@ pub ProfileError is Shown {
 pub fn Profile.typical(star: Star) -> Profile {
   claim result.outer - result.inner >= result.ring_count and result.dust + result.gas <= max_mass
   claim result.falloff.is_finite()
+  claim never panics except [cube_root]
 
   mass_factor = cube_root(star.suns())
 
@@ -72,6 +73,7 @@ fn cube_root(suns: F64) -> F64 {
 // Makes the disk. Each ring is wider than the last by the same factor, and beyond the star's frost
 // line a ring gets twice the dust, since ice adds to the rock there.
 pub fn Profile.spread(self, star: Star) -> DustDisk fails ProfileError {
+  claim never panics except [density]
   claim fails
     == (@outer - @inner < @ring_count or @dust + @gas > max_mass or not @falloff.is_finite())
 
@@ -91,10 +93,12 @@ pub fn Profile.spread(self, star: Star) -> DustDisk fails ProfileError {
 
   edges = ring_edges(@inner, @outer, @ring_count)
   gas_weights = List.filled_by(@ring_count, at => @weight(edges[at], edges[at + 1]))
-  dust_weights = List.filled_by(@ring_count, at => {
-    gas_weights[at] * if F64(edges[at]) >= star.frost_line() { 2.0 } else { 1.0 }
-  })
+  prove every weight in gas_weights { 0.0 <= weight <= 3e24 }
+  spec densest = if @falloff >= 0.0 { 0 } else { @ring_count - 1 }
+  prove gas_weights[densest] >= 1.0
+  dust_weights = List.filled_by(@ring_count, at => dust_weight(gas_weights[at], edges[at], star))
 
+  prove dust_weights[densest] >= 1.0
   dust = share_out(@dust, dust_weights)
   gas = share_out(@gas, gas_weights)
   rings = List.filled_by(@ring_count, at => {
@@ -129,25 +133,64 @@ fn ring_edges(inner: Distance, outer: Distance, count: RingCount) -> List<Distan
 // Returns a ring's area times its density. The density is relative to that of the densest ring, so
 // that no falloff can make it overflow, or make it vanish from all the rings.
 fn Profile.weight(self, inner: Distance, outer: Distance) -> F64 {
+  proved require @inner <= inner < outer <= @outer and @falloff.is_finite()
+  claim 0.0 <= result <= 3e24
+  claim if (if @falloff >= 0.0 { inner == @inner } else { outer == @outer }) { result >= 1.0 }
+
   area = F64(outer - inner) * F64(outer + inner)
   relative = if @falloff >= 0.0 { F64(inner) / F64(@inner) } else { F64(outer) / F64(@outer) }
-  area * relative.pow(-@falloff)
+  prove 1.0 <= area <= 3e24
+  prove if (if @falloff >= 0.0 { inner == @inner } else { outer == @outer }) { relative == 1.0 }
+  area * density(relative, @falloff)
+}
+
+fn dust_weight(gas_weight: F64, inner: Distance, star: Star) -> F64 {
+  proved require 0.0 <= gas_weight <= 3e24
+  claim 0.0 <= result <= 7e24
+  claim if gas_weight >= 1.0 { result >= 1.0 }
+
+  if F64(inner) >= star.frost_line() { 2.0 * gas_weight } else { gas_weight }
+}
+
+// The density at a multiple of the densest ring's distance. The prover can't follow `pow`, so this
+// checks what's needed of it.
+fn density(relative: F64, falloff: F64) -> F64 {
+  proved require if falloff >= 0.0 {
+    relative >= 1.0
+  } else {
+    falloff < 0.0 and 0.0 <= relative <= 1.0
+  }
+
+  claim 0.0 <= result <= 1.0
+  claim if relative == 1.0 { result == 1.0 }
+
+  power = relative.pow(-falloff)
+  if not (0.0 <= power <= 1.0) or (relative == 1.0 and power != 1.0) {
+    panic("a density is from 0 to 1, and is 1 in the densest ring")
+  }
+
+  power
 }
 
 // Divides a total in proportion to the weights. It rounds the running total and not each share, so
 // the errors don't pile up.
 fn share_out(total: Mass, weights: [F64]) -> List<Mass> {
-  require weights.size >= 1
+  proved require weights.size <= max_distance
+  proved require every weight in weights { 0.0 <= weight <= 7e24 }
+  proved require any weight in weights { weight >= 1.0 }
   claim result.size == weights.size and result.sum() == total
 
-  whole = weights.sum()
-  var shares = List<Mass>(), given = 0, weight_so_far = 0.0
+  so_far = running_totals(weights)
+  whole = so_far[so_far.size - 1]
+  var shares = List<Mass>(), given = 0
   for at in 0..weights.size - 1 {
     invariant shares.size == at and shares.sum() == given and 0 <= given <= total
+    invariant given == if at == 0 { 0 } else { portion(total, so_far[at - 1] / whole) }
 
-    weight_so_far += weights[at]
-    due = (weight_so_far / whole * F64(total)).round().to_int(given, total)
-      else panic("the weights are finite, not negative and not all 0")
+    due = portion(total, so_far[at] / whole)
+    prove if at > 0 { given <= due } by {
+      portion_grows(total, so_far[at - 1] / whole, so_far[at] / whole)
+    }
 
     shares.push(due - given)
     given = due
@@ -155,6 +198,53 @@ fn share_out(total: Mass, weights: [F64]) -> List<Mass> {
 
   shares.push(total - given)
   shares
+}
+
+fn running_totals(weights: [F64]) -> List<F64> {
+  proved require weights.size <= max_distance
+  proved require every weight in weights { 0.0 <= weight <= 7e24 }
+  claim result.size == weights.size
+  claim every i, total in result {
+    weights[i] <= total <= 1e38 and every j in 0..i { result[j] <= total }
+  }
+
+  var totals = List<F64>(), sum = 0.0
+  for at, weight in weights {
+    invariant totals.size == at and 0.0 <= sum <= F64(at) * 1e25
+    invariant every i, total in totals {
+      weights[i] <= total <= sum and every j in 0..i { totals[j] <= total }
+    }
+
+    sum += weight
+    totals.push(sum)
+  }
+
+  totals
+}
+
+// The nearest whole number to this fraction of the total.
+fn portion(total: Mass, fraction: F64) -> Mass {
+  proved require 0.0 <= fraction <= 1.0
+  claim result <= total and F64(result) == (fraction * F64(total)).round()
+
+  exact = fraction * F64(total)
+  prove 0.0 <= exact <= F64(total)
+  nearest(exact, total) else never
+}
+
+fn nearest(exact: F64, most: Mass) -> Mass? {
+  claim if 0.0 <= exact <= F64(most) { result is not none }
+  claim if result is some(whole) { whole <= most and F64(whole) == exact.round() }
+
+  exact.round().to_int(0, most)
+}
+
+proof fn portion_grows(total: Mass, less: F64, more: F64) {
+  require 0.0 <= less <= more <= 1.0
+  claim portion(total, less) <= portion(total, more)
+
+  prove less * F64(total) <= more * F64(total)
+  prove (less * F64(total)).round() <= (more * F64(total)).round()
 }
 
 spec fn are_rising(edges: [Distance]) -> Bool {

@@ -70,6 +70,13 @@ test "a typical disk's distances go with the star's mass, and its masses with th
     == Profile { inner, outer, dust, gas, falloff: 1.8, ring_count: 1000 }
 }
 
+test "any finite falloff spreads the heaviest disk, however wide or narrow" (falloff: F64) {
+  if not falloff.is_finite() { return }
+  (inner, outer) = each((1, 101), (1, max_distance), (max_distance - 100, max_distance))
+  profile = Profile { inner, outer, dust: max_mass, gas: 0, falloff, ring_count: 100 }
+  expect profile.spread(Star(1.0, 1.0)).dust == max_mass
+}
+
 test "every star has a typical disk" {
   star = Star(each(3.1e-12, 0.08, 1.0, 150.0, 3003.0), each(0.0, 1.0, 1e300))
   expect Profile.typical(star).spread(star).rings.size == 1000
