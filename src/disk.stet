@@ -59,7 +59,11 @@ pub fn DustDisk.new(take rings: List<Ring>) -> DustDisk fails DiskError {
   DustDisk { rings, dust, gas }
 }
 
-pub fn DustDisk.mass(self) -> Mass { @dust + @gas }
+pub fn DustDisk.mass(self) -> Mass {
+  claim result == @rings.sum(ring => ring.dust) + @rings.sum(ring => ring.gas)
+
+  @dust + @gas
+}
 
 pub fn DustDisk.has_dust_at(self, radius: Distance) -> Bool {
   claim result == any ring in @rings { ring.inner <= radius < ring.outer and ring.dust > 0 }
@@ -122,6 +126,7 @@ internal fn DustDisk.take_dust(edit self, band: Band, frost_line: F64) -> Solids
 // Takes up to `limit` of gas from the rings that the band touches, from the innermost outward.
 internal fn DustDisk.take_gas(edit self, band: Band, limit: Mass) -> Mass {
   claim @gas + result == old @gas and result <= limit
+  claim result == limit or has_no_gas_in(band, @rings)
   claim @dust == old @dust
   claim @rings.size == old @rings.size
   claim every at, ring in old @rings {
@@ -154,6 +159,10 @@ fn DustDisk.touched_by(self, band: Band) -> (Size, Size) {
 
 pub spec fn touches(band: Band, ring: Ring) -> Bool {
   ring.inner <= band.outer and band.inner < ring.outer
+}
+
+pub spec fn has_no_gas_in(band: Band, rings: [Ring]) -> Bool {
+  every ring in rings { ring.gas == 0 or not touches(band, ring) }
 }
 
 // The rings lie where they did, and one that was swept is still bare.

@@ -26,6 +26,8 @@ internal fn Orbit.merged(self, mass: Mass, other: Orbit, other_mass: Mass) -> Or
   require mass + other_mass > 0
   claim min(@radius, other.radius) <= result.radius <= max(@radius, other.radius)
   claim result.eccentricity <= max(@eccentricity, other.eccentricity)
+  claim is_mean(result.radius, @radius, mass, other.radius, other_mass)
+  claim is_mean(result.eccentricity, @eccentricity, mass, other.eccentricity, other_mass)
 
   Orbit {
     radius: weighted_mean(@radius, mass, other.radius, other_mass),
@@ -38,4 +40,9 @@ fn weighted_mean(a: Int, a_mass: Mass, b: Int, b_mass: Mass) -> Int {
   claim min(a, b) <= result <= max(a, b)
 
   Int((i128(a) * a_mass + i128(b) * b_mass) / (a_mass + b_mass))
+}
+
+// The two masses balance about the mean, which is rounded down.
+spec fn is_mean(mean: Int, a: Int, a_mass: Int, b: Int, b_mass: Int) -> Bool {
+  0 <= (a - mean) * a_mass + (b - mean) * b_mass < a_mass + b_mass
 }

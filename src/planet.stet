@@ -1,5 +1,5 @@
 // A body that grows from a seed by sweeping the disk.
-import ./disk { Band, DustDisk, Ring, has_gained_no_dust, touches }
+import ./disk { Band, DustDisk, Ring, has_gained_no_dust, has_no_gas_in, touches }
 import ./orbit { Orbit }
 import ./star { Star, StarMass }
 import ./units { Mass, earth, max_distance, max_mass }
@@ -96,6 +96,10 @@ internal fn Planet.sweep(edit self, edit disk: DustDisk, critical_mass: Mass) {
   claim @dust() + disk.dust == (old self).dust() + old disk.dust and disk.dust <= old disk.dust
   claim @gas + disk.gas == old @gas + old disk.gas and disk.gas <= old disk.gas
   claim @gas == old @gas or @dust() > critical_mass
+
+  // It takes gas until it's full or there's none in reach, and takes no more.
+  claim @gas >= gas_capacity(@dust(), critical_mass) or has_no_gas_in(@reach(), disk.rings)
+  claim @gas == old @gas or @gas <= gas_capacity(@dust(), critical_mass)
   claim every ring in disk.rings {
     if touches(@reach(), ring) { ring.dust == 0 }
   }
@@ -110,6 +114,7 @@ internal fn Planet.sweep(edit self, edit disk: DustDisk, critical_mass: Mass) {
       and disk.dust <= old disk.dust
     invariant @gas + disk.gas == old @gas + old disk.gas and disk.gas <= old disk.gas
     invariant @gas == old @gas or @dust() > critical_mass
+    invariant @gas == old @gas or @gas <= gas_capacity(@dust(), critical_mass)
     invariant @dust() > 0
       or disk.has_dust_at(@orbit.radius) == (old disk).has_dust_at(@orbit.radius)
     invariant has_gained_no_dust(old disk.rings, disk.rings)
@@ -139,6 +144,12 @@ fn Planet.gather_gas(edit self, edit disk: DustDisk, band: Band, critical_mass: 
 // the critical mass, so that a small excess makes a Neptune and a large one makes a Jupiter.
 fn gas_capacity(dust: Mass, critical_mass: Mass) -> Mass {
   claim (result > 0) == (dust > critical_mass)
+
+  // For x Earths of excess, it's the first whole unit past x² Earths.
+  spec square = (dust - critical_mass) * (dust - critical_mass)
+  claim if dust > critical_mass {
+    (result - 1) * earth <= square and (square < result * earth or result == max_mass)
+  }
 
   if dust <= critical_mass { return 0 }
   excess: i128 = dust - critical_mass
