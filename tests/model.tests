@@ -2,7 +2,7 @@
 // model looks at every ring and every planet each time, and calls none of the package's code.
 import accrete {
   Body, Collision, DustDisk, Eccentricity, Orbit, Profile, Ring, Rules, Landing, Spacing, Star,
-  System, au, earth,
+  StarMass, System, au, earth,
 }
 import random { Rng }
 
@@ -80,13 +80,13 @@ fn Model.gather(edit self, edit world: World) -> Bool {
     ring.dust = 0
   }
 
-  excess = world.rock + world.ice - @rules.critical_mass
+  excess: i128 = world.rock + world.ice - @rules.critical_mass
   for edit ring in @rings {
     if excess <= 0 or ring.outer <= low or ring.inner > high { continue }
 
     // Rounding can leave a merged world a unit over its limit, and it never gives gas back.
     room = max(excess * excess / 1_000_000 + 1 - world.gas, 0)
-    gas = min(ring.gas, room)
+    gas = Int(min(ring.gas, room))
     world.gas += gas
     ring.gas -= gas
   }
@@ -99,10 +99,10 @@ fn Model.are_crowded(self, a: World, b: World) -> Bool {
   if gap * 1000 <= a.radius * a.eccentricity + b.radius * b.eccentricity { return true }
   match @rules.spacing {
     :gap(least) => gap < least
-    :percent(percent) => gap * 100 < percent * min(a.radius, b.radius)
+    :percent(percent) => gap * 100 < i128(percent) * min(a.radius, b.radius)
     :hill_radii(count) => {
       root = hill_root(a.mass() + b.mass(), @star.mass)
-      i128(gap) * 2 * 10_000_000 < i128(count) * root * (a.radius + b.radius)
+      i128(gap) * 2 * 10_000_000 / count < root * (a.radius + b.radius)
     }
   }
 }
@@ -204,6 +204,26 @@ test "hundreds of random seeds agree with the model" {
   profile = Profile { inner: 1000, outer: 1_000_000 * au, dust: earth, gas: 0, ring_count: 500 }
   rules = Rules { seeds: 700, max_eccentricity: each(0, 999), spacing: :percent(20) }
   expect_random_agreement(star, profile.spread(star), rules, 1)
+}
+
+// The distances and masses are spread over all their orders of magnitude.
+test "it agrees with the model on any star, disk and rules" (
+  rules: Rules,
+  star_mass: StarMass,
+  rng_seed: Int,
+) {
+  var rng = random.new(rng_seed)
+  inner = 1 + rng.below(10.pow(rng.below(12)))
+  profile = Profile {
+    inner,
+    outer: min(inner * rng.between(2, 100) + 30, 1_000_000 * au),
+    dust: rng.below(5 * 10.pow(rng.below(15))),
+    gas: rng.below(5 * 10.pow(rng.below(15))),
+    ring_count: 30,
+  }
+
+  star = Star(F64(star_mass) / 332_946e6, rng.float())
+  expect_random_agreement(star, profile.spread(star), Rules { ..rules, seeds: 20 }, rng_seed)
 }
 
 // These are small, so that ties, exact fits and empty rings are common.
