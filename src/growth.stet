@@ -108,7 +108,6 @@ pub fn System.drop_seed(edit self, orbit: Orbit) -> Landing {
     invariant are_all_apart(@planets, @rules.spacing, @star.mass)
     invariant every planet in @planets { is_clear_of_dust(planet.orbit, @disk.rings) }
     invariant every planet in @planets { has_no_dust_in(planet.reach(), @disk.rings) }
-    invariant has_gained_no_dust(old @disk.rings, @disk.rings)
     invariant every planet in @planets {
       were_all_crowded(planet.collisions, @rules.spacing, @star.mass)
     }

@@ -113,11 +113,9 @@ internal fn Planet.sweep(edit self, edit disk: DustDisk, critical_mass: Mass) {
     invariant @dust() + disk.dust == (old self).dust() + old disk.dust
       and disk.dust <= old disk.dust
     invariant @gas + disk.gas == old @gas + old disk.gas and disk.gas <= old disk.gas
-    invariant @gas == old @gas or @dust() > critical_mass
-    invariant @gas == old @gas or @gas <= gas_capacity(@dust(), critical_mass)
-    invariant @dust() > 0
-      or disk.has_dust_at(@orbit.radius) == (old disk).has_dust_at(@orbit.radius)
     invariant has_gained_no_dust(old disk.rings, disk.rings)
+
+    // Each pass's band is the reach of the mass that it began with, and the mass never falls.
     invariant every at, ring in old disk.rings { disk.rings[at] == ring or @has_reached(ring) }
     decreases disk.dust + disk.gas
 

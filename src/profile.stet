@@ -118,6 +118,8 @@ fn ring_edges(inner: Distance, outer: Distance, count: RingCount) -> List<Distan
   var edges: List<Distance> = [inner], edge: Int = inner
   for at in 1..count {
     invariant edges.size == at and edges[at - 1] == edge and edge <= outer - (count - at) - 1
+
+    // The clamp puts each edge past the last, whatever the floats give.
     invariant are_rising(edges)
 
     // Where the ideal rings would be thinner than a unit, each one still gets a unit.
@@ -227,11 +229,10 @@ fn portion(total: Mass, fraction: F64) -> Mass {
   proved require 0.0 <= fraction <= 1.0
   claim result <= total and F64(result) == (fraction * F64(total)).round()
 
-  exact = fraction * F64(total)
-  prove 0.0 <= exact <= F64(total)
-  nearest(exact, total) else never
+  nearest(fraction * F64(total), total) else never
 }
 
+// The prover needs these claims of the rounding on its own.
 fn nearest(exact: F64, most: Mass) -> Mass? {
   claim if 0.0 <= exact <= F64(most) { result is not none }
   claim if result is some(whole) { whole <= most and F64(whole) == exact.round() }
