@@ -18,8 +18,10 @@
 
 ## Other rules that a user would notice
 - A ring is swept whole, so a few wide rings give a few large planets.
-- A random seed is equally likely to land in each ring, whatever its width or dust.
-- Seeds are numbered from 0, and those that come to nothing use up a number too.
+- A random seed is equally likely to land in each ring, whatever its width or dust, and then
+  anywhere across it. Its eccentricity is the lesser of two even draws up to `max_eccentricity`.
+- Seeds are numbered from 0, and those that come to nothing use up a number too. A disk with no
+  rings has nowhere for a random seed to land, so none is dropped or counted.
 - In a merger the heavier body keeps its seed number, or the older one if they weigh the same. If
   two crowding planets are equally near, the inner one is merged first.
 - A body that can't hold all the gas in reach takes the innermost first. Gas that's left stays in

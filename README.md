@@ -101,20 +101,44 @@ fn main() {
 These hold for every star, disk and set of rules, after every seed:
 - The planets and the remaining rings add up to the disk's starting mass exactly. So do the
   planets, the belts and the remaining gas.
-- A planet has gas only if its dust is above the critical mass.
+- A planet has gas only if its dust is above the critical mass. A sweep takes gas until the body has
+  its x² Earths, to within a unit, or there's none in reach, and takes no more.
 - Every pair of planets is at least as far apart as the spacing rule says, in exact arithmetic, and
   no two orbits touch or cross.
-- No planet's orbit passes through a ring that still has dust.
-- A seed takes root exactly when it lands on dust, and growing always comes to an end.
-- The disk that a profile spreads has exactly the profile's dust and gas.
+- Two bodies are merged only if they break that rule. Under the Hill rule that includes a pair that
+  would break it if a Hill radius were wider by a ten-millionth of their mean distance from the star.
+- A sweep changes only rings that the body reaches, or would reach if it were lighter. No dust is
+  left within any planet's reach, which takes in its whole orbit. How much farther it goes is only
+  tested.
+- The belts cover exactly the distances that still have dust, each holds the dust of its rings, and
+  no two touch. No planet's orbit passes through one.
+- A seed takes root exactly when it lands on dust. If it doesn't, no ring or planet changes.
+- Each seed that took root is either one planet's `seed`, or the `absorbed` body of just one recorded
+  collision. No other seed is either.
+- A random seed lands inside a ring, and keeps to `max_eccentricity`, as do all of `grow`'s planets.
+- `grow` drops as many seeds as the rules say, or none if the disk has no rings. It always comes to
+  an end, and can't read a clock or anything else but its arguments.
 
-No index or arithmetic can fail, short of dropping 2^56 seeds. Making a disk from a profile rests on
-three assumptions that are checked at run time, and would panic if they were wrong.
+And of making a disk:
+- `DustDisk` accepts a list of rings exactly when they're in order, have width and aren't too heavy.
+- `spread` refuses a profile only for the three reasons in `ProfileError`, and never a typical one.
+  Its rings cover the profile from edge to edge, and have exactly its dust and gas.
+
+No index or arithmetic can fail, short of dropping 2^56 seeds. The proofs take the claims of Stet's
+own libraries as given, and suppose that memory doesn't run out.
+
+## What's checked at run time
+The prover can't follow two of Stet's float functions, so their answers are checked on every call,
+and a wrong one would panic. The package has no other panic.
+- In `Profile.typical`, that `cbrt` of a number from 0 to 3,004 is from 0 to 15.
+- In `spread`, that `pow` gives each ring a relative density from 0 to 1, and the densest ring 1.
 
 ## What's only tested
-- How far a body reaches, how much gas it takes, that it merges only when it's crowded, and where it
-  ends up. These are compared with a plain model after every seed.
-- That each seed that took root is a planet or was absorbed in just one recorded collision.
-- Where belts begin and end, and how a profile shares its mass among the rings.
-- Years, temperatures and kinds, against real planets.
-- That the same inputs grow the same system, and that the defaults give varied ones.
+- How far a body reaches, how much of its dust is ice, which crowding planet it merges with first,
+  where it ends up, and the rest of what each collision records. These are compared with a plain
+  model after every seed, under all three spacing rules, for placed seeds and for random ones.
+- That a reach never shrinks as the body grows.
+- How likely each ring, radius and eccentricity is, and which random numbers are drawn for them.
+- Where a profile's rings meet, how it shares its mass among them, and a typical disk's numbers.
+- Years and temperatures, against real planets, and kinds and climates on both sides of each edge.
+- That other random numbers grow other systems, and that the defaults give varied ones.
