@@ -117,3 +117,14 @@ test "the default rules are the ones that README.md lists" {
     max_eccentricity: 350,
   }
 }
+
+test "a planet beyond the frost line is icy, however thinly its dust was spread" {
+  star = Star(1.0, 1.0)
+  ring_count = each(200_000, 1000)
+  profile = Profile { inner: 38 * au, outer: 42 * au, dust: earth / 10, gas: 0, ring_count }
+  var system = System(star, profile.spread(star))
+  ring = system.disk.rings[ring_count / 2..].first_where(each => each.dust > 0) else panic("dust")
+  expect system.drop_seed(Orbit { radius: ring.inner }) == :took_root
+  expect system.planets.map(world => (world.kind(), world.rock, world.ice))
+    == [(:icy, earth / 20, earth / 20)]
+}
