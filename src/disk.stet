@@ -161,6 +161,11 @@ pub spec fn touches(band: Band, ring: Ring) -> Bool {
   ring.inner <= band.outer and band.inner < ring.outer
 }
 
+// The dust of the rings that start at or beyond a distance.
+pub spec fn dust_beyond(distance: F64, rings: [Ring]) -> Int {
+  rings.sum(ring => if F64(ring.inner) >= distance { ring.dust } else { 0 })
+}
+
 pub spec fn has_no_gas_in(band: Band, rings: [Ring]) -> Bool {
   every ring in rings { ring.gas == 0 or not touches(band, ring) }
 }

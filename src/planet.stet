@@ -1,5 +1,5 @@
 // A body that grows from a seed by sweeping the disk.
-import ./disk { Band, DustDisk, Ring, has_gained_no_dust, has_no_gas_in, touches }
+import ./disk { Band, DustDisk, Ring, dust_beyond, has_gained_no_dust, has_no_gas_in, touches }
 import ./orbit { Orbit }
 import ./star { Star, StarMass }
 import ./units { Mass, earth, max_distance, max_mass }
@@ -96,6 +96,11 @@ internal fn Planet.sweep(edit self, edit disk: DustDisk, critical_mass: Mass) {
   claim @dust() + disk.dust == (old self).dust() + old disk.dust and disk.dust <= old disk.dust
   claim @gas + disk.gas == old @gas + old disk.gas and disk.gas <= old disk.gas
   claim @gas == old @gas or @dust() > critical_mass
+
+  // Half of what it took from beyond the frost line is ice, however many rings that came from.
+  spec frost_line = (old @star).frost_line()
+  claim @ice - old @ice
+    == (dust_beyond(frost_line, old disk.rings) - dust_beyond(frost_line, disk.rings)) / 2
 
   // It takes gas until it's full or there's none in reach, and takes no more.
   claim @gas >= gas_capacity(@dust(), critical_mass) or has_no_gas_in(@reach(), disk.rings)

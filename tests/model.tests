@@ -51,7 +51,7 @@ fn Model.drop(edit self, orbit: Orbit) -> Landing {
 
   var world = World { seed, radius: orbit.radius, eccentricity: orbit.eccentricity }
   loop {
-    while @gather(edit world) {}
+    @sweep(edit world)
     crowding = @worlds.filter(other => @are_crowded(world, other))
     other = crowding.min_by(each => (each.radius - world.radius).abs()) else break
     @worlds.retain(each => each.seed != other.seed)
@@ -61,6 +61,19 @@ fn Model.drop(edit self, orbit: Orbit) -> Landing {
   @worlds.push(world)
   @worlds.sort_by(each => each.radius)
   :took_root
+}
+
+// All the dust is gathered as rock, and then half of what came from beyond the frost line is ice.
+fn Model.sweep(edit self, edit world: World) {
+  before = @cold_dust()
+  while @gather(edit world) {}
+  ice = (before - @cold_dust()) / 2
+  world.rock -= ice
+  world.ice += ice
+}
+
+fn Model.cold_dust(self) -> Int {
+  @rings.filter(ring => F64(ring.inner) >= 2.7e6 * @star.brightness.sqrt()).sum(ring => ring.dust)
 }
 
 // Makes one pass over the rings, and says whether the world gained anything.
@@ -74,9 +87,7 @@ fn Model.gather(edit self, edit world: World) -> Bool {
 
   for edit ring in @rings {
     if ring.outer <= low or ring.inner > high { continue }
-    ice = if F64(ring.inner) >= 2.7e6 * @star.brightness.sqrt() { ring.dust / 2 } else { 0 }
-    world.ice += ice
-    world.rock += ring.dust - ice
+    world.rock += ring.dust
     ring.dust = 0
   }
 
