@@ -28,7 +28,8 @@
   the rings, and isn't part of any belt.
 - The Hill rule is worked out to seven decimal places, and a pair that's in doubt is merged.
 - The frost line is at 2.7 AU times the square root of the star's brightness. A profile gives twice
-  the dust to the rings that start at or beyond it, and half the dust gathered from them is ice.
+  the dust to the rings that start at or beyond it, and half the dust that a sweep gathers from
+  them is ice. An odd unit is rock.
 - A profile's rings widen by a steady factor. It has 1,000 of them and a falloff of 1.8, unless the
   caller says otherwise.
 - The Sun's typical disk runs from 0.3 to 45 AU, with 55 Earths of dust and 2,000 of gas. For other

@@ -10,8 +10,8 @@ pub data Belt { inner: Distance, outer: Distance, dust: Mass }
 // A range of distances in whole units, including both ends.
 pub data Band { inner: Int, outer: Int }
 
-// What a ring's dust turns out to be when it's gathered.
-pub data Solids { rock: Mass, ice: Mass }
+// Dust that was gathered from inside the frost line, and from beyond it.
+pub data Haul { warm: Mass, cold: Mass }
 
 pub type DustDisk {
   pub readonly rings: List<Ring>,
@@ -94,33 +94,32 @@ pub fn DustDisk.belts(self) -> List<Belt> {
   belts
 }
 
-// Empties the dust from each ring that the band touches. Half the dust of a ring beyond the frost
-// line is ice.
-internal fn DustDisk.take_dust(edit self, band: Band, frost_line: F64) -> Solids {
-  claim @dust + result.rock + result.ice == old @dust
+// Empties the dust from each ring that the band touches.
+internal fn DustDisk.take_dust(edit self, band: Band, frost_line: F64) -> Haul {
+  claim @dust + result.warm + result.cold == old @dust
+  claim dust_beyond(frost_line, @rings) + result.cold == dust_beyond(frost_line, old @rings)
   claim @gas == old @gas
   claim @rings.size == old @rings.size
   claim every at, ring in old @rings {
     @rings[at] == if touches(band, ring) { Ring { ..ring, dust: 0 } } else { ring }
   }
 
-  var rock = 0, ice = 0
+  var warm = 0, cold = 0
   (first, end) = @touched_by(band)
   for at in first..end {
-    invariant @rings.sum(ring => ring.dust) + rock + ice == @dust
+    invariant @rings.sum(ring => ring.dust) + warm + cold == @dust
+    invariant dust_beyond(frost_line, @rings) + cold == dust_beyond(frost_line, old @rings)
     invariant every i, ring in old @rings {
       @rings[i] == if first <= i < at { Ring { ..ring, dust: 0 } } else { ring }
     }
 
     dust = @rings[at].dust
-    frozen = if F64(@rings[at].inner) >= frost_line { dust / 2 } else { 0 }
-    ice += frozen
-    rock += dust - frozen
+    if F64(@rings[at].inner) >= frost_line { cold += dust } else { warm += dust }
     @rings[at].dust = 0
   }
 
-  @dust -= rock + ice
-  Solids { rock, ice }
+  @dust -= warm + cold
+  Haul { warm, cold }
 }
 
 // Takes up to `limit` of gas from the rings that the band touches, from the innermost outward.

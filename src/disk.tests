@@ -21,15 +21,15 @@ test "rings that are empty, overlap or weigh too much are refused" {
 
 test "a band takes the dust of the rings that it touches, and no others" {
   var disk = four_rings()
-  expect disk.take_dust(Band { inner: 20, outer: 30 }, 99.0) == Solids { rock: 22, ice: 0 }
+  expect disk.take_dust(Band { inner: 20, outer: 30 }, 99.0) == Haul { warm: 22, cold: 0 }
   expect disk.rings.map(each => each.dust) == [11, 0, 0, 11]
-  expect disk.take_dust(Band { inner: 40, outer: 49 }, 99.0) == Solids { rock: 0, ice: 0 }
+  expect disk.take_dust(Band { inner: 40, outer: 49 }, 99.0) == Haul { warm: 0, cold: 0 }
   expect disk.gas == 400
 }
 
-test "dust beyond the frost line is half ice, and an odd unit is rock" {
+test "a ring's dust is cold if the ring starts at or beyond the frost line" {
   var disk = four_rings()
-  expect disk.take_dust(Band { inner: 0, outer: 99 }, 30.0) == Solids { rock: 34, ice: 10 }
+  expect disk.take_dust(Band { inner: 0, outer: 99 }, 30.0) == Haul { warm: 22, cold: 22 }
 }
 
 test "gas is taken up to a limit" {

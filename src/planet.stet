@@ -114,7 +114,10 @@ internal fn Planet.sweep(edit self, edit disk: DustDisk, critical_mass: Mass) {
   claim if (old disk).has_dust_at(@orbit.radius) { @dust() > 0 }
   claim @seed == old @seed and @orbit == old @orbit and @collisions == old @collisions
 
+  var cold = 0
   loop {
+    invariant cold == dust_beyond(frost_line, old disk.rings) - dust_beyond(frost_line, disk.rings)
+    invariant 0 <= cold <= old disk.dust - disk.dust and @ice == old @ice + cold / 2
     invariant @dust() + disk.dust == (old self).dust() + old disk.dust
       and disk.dust <= old disk.dust
     invariant @gas + disk.gas == old @gas + old disk.gas and disk.gas <= old disk.gas
@@ -126,9 +129,13 @@ internal fn Planet.sweep(edit self, edit disk: DustDisk, critical_mass: Mass) {
 
     mass_before = @mass()
     band = @reach()
-    solids = disk.take_dust(band, @star.frost_line())
-    @rock += solids.rock
-    @ice += solids.ice
+    haul = disk.take_dust(band, @star.frost_line())
+
+    // It's the running total that's halved, so that odd units don't all become rock.
+    ice = (cold + haul.cold) / 2 - cold / 2
+    cold += haul.cold
+    @ice += ice
+    @rock += haul.warm + haul.cold - ice
     @gather_gas(edit disk, band, critical_mass)
     if @mass() == mass_before { return }
   }

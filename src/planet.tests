@@ -33,6 +33,15 @@ test "the reach widens as the body grows, until it finds nothing new" {
   expect disk.rings.map(each => each.dust) == [0, 0, 0, earth]
 }
 
+test "half of a sweep's cold dust is ice, over all its passes, and an odd unit is rock" {
+  // The last ring is reached on the second pass.
+  (last, rock, ice) = each((1, 500_001, 500_001), (2, 500_002, 500_001))
+  var disk = DustDisk([ring(au, earth + 1), ring(1_120_000, last)])
+  var planet = Planet { ..seed(), star: Star(1.0, 0.0) }
+  planet.sweep(edit disk, 5 * earth)
+  expect (planet.rock, planet.ice) == (rock, ice)
+}
+
 test "a body at the critical mass collects no gas, and one a unit above it does" {
   (dust, gas) = each((5 * earth, 0), (5 * earth + 1, 1), (8 * earth, 9 * earth + 1))
   var disk = DustDisk([ring(au, dust, 100 * earth)]), planet = seed()
