@@ -14,7 +14,7 @@ fn expect_sound(system: System) {
   for at, world in planets {
     expect world.gas == 0 or world.rock + world.ice > system.rules.critical_mass
     if at > 0 {
-      expect planets[at - 1].orbit.farthest() <= world.orbit.nearest() + 1
+      expect planets[at - 1].orbit.farthest() < world.orbit.nearest()
     }
 
     for belt in system.belts() {

@@ -34,6 +34,10 @@ pub type System {
   claim every planet in @planets { planet.gas == 0 or planet.dust() > @rules.critical_mass }
   claim every planet in @planets { planet.dust() > 0 }
   claim are_all_apart(@planets, @rules.spacing, @star.mass)
+  // The ends of the orbits don't meet in the whole units that a caller is given, either.
+  claim every j, outer in @planets {
+    every i in 0..j { @planets[i].orbit.farthest() < outer.orbit.nearest() }
+  }
   claim every planet in @planets { is_clear_of_dust(planet.orbit, @disk.rings) }
   claim every planet in @planets { has_no_dust_in(planet.reach(), @disk.rings) }
   claim every planet in @planets {
