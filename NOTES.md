@@ -26,6 +26,7 @@
   two crowding planets are equally near, the inner one is merged first.
 - A body that can't hold all the gas in reach takes the innermost first. Gas that's left stays in
   the rings, and isn't part of any belt.
+- An orbit's `nearest()` is rounded up to a whole unit, and its `farthest()` is rounded down.
 - The Hill rule is worked out to seven decimal places, and a pair that's in doubt is merged.
 - The frost line is at 2.7 AU times the square root of the star's brightness. A profile gives twice
   the dust to the rings that start at or beyond it, and half the dust that a sweep gathers from

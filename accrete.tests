@@ -17,8 +17,10 @@ fn expect_sound(system: System) {
       expect planets[at - 1].orbit.farthest() < world.orbit.nearest()
     }
 
+    radius = world.orbit.radius
+    swing = (radius * world.orbit.eccentricity).ceil_div(1000)
     for belt in system.belts() {
-      expect belt.outer <= world.orbit.nearest() or world.orbit.farthest() < belt.inner
+      expect belt.outer <= radius - swing or radius + swing < belt.inner
     }
 
     expect_whole_history(world)

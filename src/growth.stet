@@ -38,7 +38,7 @@ pub type System {
   claim every j, outer in @planets {
     every i in 0..j { @planets[i].orbit.farthest() < outer.orbit.nearest() }
   }
-  claim every planet in @planets { is_clear_of_dust(planet.orbit, @disk.rings) }
+  claim every planet in @planets { has_no_dust_in(planet.orbit.band(), @disk.rings) }
   claim every planet in @planets { has_no_dust_in(planet.reach(), @disk.rings) }
   claim every planet in @planets {
     were_all_crowded(planet.collisions, @rules.spacing, @star.mass)
@@ -67,7 +67,7 @@ pub fn System.belts(self) -> List<Belt> {
   // No planet's orbit passes through a belt.
   claim every planet in @planets {
     every belt in result {
-      belt.outer <= planet.orbit.nearest() or planet.orbit.farthest() < belt.inner
+      belt.outer <= planet.orbit.band().inner or planet.orbit.band().outer < belt.inner
     }
   }
 
@@ -110,7 +110,7 @@ pub fn System.drop_seed(edit self, orbit: Orbit) -> Landing {
     invariant every planet in @planets { planet.dust() > 0 }
     invariant body.dust() > 0 or @disk.has_dust_at(body.orbit.radius)
     invariant are_all_apart(@planets, @rules.spacing, @star.mass)
-    invariant every planet in @planets { is_clear_of_dust(planet.orbit, @disk.rings) }
+    invariant every planet in @planets { has_no_dust_in(planet.orbit.band(), @disk.rings) }
     invariant every planet in @planets { has_no_dust_in(planet.reach(), @disk.rings) }
     invariant every planet in @planets {
       were_all_crowded(planet.collisions, @rules.spacing, @star.mass)
@@ -216,13 +216,6 @@ spec fn are_crowded(spacing: Spacing, a: Body, b: Body, star_mass: Int) -> Bool 
 spec fn were_all_crowded(collisions: [Collision], spacing: Spacing, star_mass: Int) -> Bool {
   every each in collisions {
     are_crowded(spacing, each.survivor, each.absorbed, star_mass)
-  }
-}
-
-// No ring that the orbit passes through has any dust.
-spec fn is_clear_of_dust(orbit: Orbit, rings: [Ring]) -> Bool {
-  every ring in rings {
-    ring.dust == 0 or ring.outer <= orbit.nearest() or orbit.farthest() < ring.inner
   }
 }
 

@@ -1,4 +1,5 @@
 // The size and shape of an orbit. All orbits lie in the disk's plane.
+import ./disk { Band }
 import ./units { Distance, Mass, max_distance }
 
 // In thousandths, where 0 is a circle.
@@ -7,18 +8,29 @@ pub type Eccentricity = Int where 0 <= it < 1000
 // The radius is the semi-major axis.
 pub data Orbit { radius: Distance, eccentricity: Eccentricity = 0 }
 
-// The closest that the orbit comes to the star, rounded down.
+// The closest that the orbit comes to the star. It's rounded up, and `farthest` is rounded down, so
+// that two orbits which don't touch never seem to.
 pub fn Orbit.nearest(self) -> Int {
-  claim 0 <= @radius * (1000 - @eccentricity) - result * 1000 < 1000
+  claim 0 <= result * 1000 - @radius * (1000 - @eccentricity) < 1000
 
-  @radius * (1000 - @eccentricity) / 1000
+  (@radius * (1000 - @eccentricity)).ceil_div(1000)
 }
 
-// The farthest that the orbit goes from the star, rounded up.
+// The farthest that the orbit goes from the star, rounded down.
 pub fn Orbit.farthest(self) -> Int {
-  claim 0 <= result * 1000 - @radius * (1000 + @eccentricity) < 1000
+  claim 0 <= @radius * (1000 + @eccentricity) - result * 1000 < 1000
 
-  (@radius * (1000 + @eccentricity)).ceil_div(1000)
+  @radius * (1000 + @eccentricity) / 1000
+}
+
+// The narrowest band that holds the whole orbit, so its ends are rounded outward.
+internal fn Orbit.band(self) -> Band {
+  claim 0 <= @radius * (1000 - @eccentricity) - result.inner * 1000 < 1000
+  claim 0 <= result.outer * 1000 - @radius * (1000 + @eccentricity) < 1000
+  claim result.inner <= @nearest() and @farthest() <= result.outer
+
+  swing = (@radius * @eccentricity).ceil_div(1000)
+  Band { inner: @radius - swing, outer: @radius + swing }
 }
 
 // The orbit that two bodies share once they've merged, which is the mean of theirs by mass.

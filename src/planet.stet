@@ -74,13 +74,14 @@ internal fn Planet.reach(self) -> Band { reach_of(@orbit, @mass(), @star.mass) }
 // The distances from which a body gathers. As in Dole's model, its pull extends its orbit by the
 // fourth root of its share of the star's mass.
 fn reach_of(orbit: Orbit, mass: Mass, star_mass: StarMass) -> Band {
-  claim result.inner <= orbit.nearest() and orbit.farthest() <= result.outer
+  claim result.inner <= orbit.band().inner and orbit.band().outer <= result.outer
 
   pull = (F64(mass) / F64(star_mass)).sqrt().sqrt()
 
   // No ring lies farther away than max_distance.
   margin = (F64(orbit.radius) * (dust_wander + pull)).to_int_clamped(0, max_distance)
-  Band { inner: orbit.nearest() - margin, outer: orbit.farthest() + margin }
+  band = orbit.band()
+  Band { inner: band.inner - margin, outer: band.outer + margin }
 }
 
 // The planet reaches the ring, or did when it was lighter. That a reach never shrinks is only
