@@ -127,7 +127,7 @@ internal fn DustDisk.take_gas(edit self, band: Band, limit: Mass) -> Mass {
   claim @gas + result == old @gas and result <= limit
   claim result == limit or has_no_gas_in(band, @rings)
   claim @dust == old @dust
-  claim @rings.size == old @rings.size
+  claim has_gained_nothing(old @rings, @rings)
   claim every at, ring in old @rings {
     @rings[at] == if touches(band, ring) { Ring { ..ring, gas: @rings[at].gas } } else { ring }
   }
@@ -169,12 +169,13 @@ pub spec fn has_no_gas_in(band: Band, rings: [Ring]) -> Bool {
   every ring in rings { ring.gas == 0 or not touches(band, ring) }
 }
 
-// The rings lie where they did, and one that was swept is still bare.
-pub spec fn has_gained_no_dust(before: [Ring], after: [Ring]) -> Bool {
+// The rings lie where they did, and none has more dust or gas than it had.
+pub spec fn has_gained_nothing(before: [Ring], after: [Ring]) -> Bool {
   after.size == before.size and every at, ring in after {
     ring.inner == before[at].inner
       and ring.outer == before[at].outer
       and ring.dust <= before[at].dust
+      and ring.gas <= before[at].gas
   }
 }
 

@@ -1,6 +1,6 @@
 // A planetary system, which grows one seed at a time.
 import random { Rng }
-import ./disk { Band, Belt, DustDisk, Ring, are_belts_of, has_gained_no_dust, touches }
+import ./disk { Band, Belt, DustDisk, Ring, are_belts_of, has_gained_nothing, touches }
 import ./orbit { Eccentricity, Orbit }
 import ./planet { Body, Collision, Planet, merge }
 import ./spacing { Spacing, are_apart, are_clearly_apart }
@@ -32,6 +32,7 @@ pub type System {
 }
   claim @planets.sum(planet => planet.mass()) + @disk.mass() == @starting_mass
   claim every planet in @planets { planet.gas == 0 or planet.dust() > @rules.critical_mass }
+  claim every planet in @planets { planet.has_its_gas(@rules.critical_mass, @disk.rings) }
   claim every planet in @planets { planet.dust() > 0 }
   claim are_all_apart(@planets, @rules.spacing, @star.mass)
   // The ends of the orbits don't meet in the whole units that a caller is given, either.
@@ -51,6 +52,7 @@ pub type System {
 // Starts a system that has no planets yet.
 pub fn System.new(star: Star, take disk: DustDisk, rules: Rules = Rules {}) -> System {
   claim result.starting_mass == (old disk).mass() and result.rules == rules
+  claim identical(result.star, star)
   claim result.disk == old disk and result.planets.is_empty() and result.seeds_dropped == 0
 
   starting_mass = disk.mass()
@@ -82,7 +84,7 @@ pub fn System.drop_seed(edit self, orbit: Orbit) -> Landing {
   claim identical(@star, old @star)
   claim (result is :took_root) == (old @disk).has_dust_at(orbit.radius)
   claim if result is :no_dust { @disk == old @disk and identical(@planets, old @planets) }
-  claim has_gained_no_dust(old @disk.rings, @disk.rings)
+  claim has_gained_nothing(old @disk.rings, @disk.rings)
   claim if (old self).keeps_max_eccentricity() and orbit.eccentricity <= @rules.max_eccentricity {
     @keeps_max_eccentricity()
   }
@@ -107,6 +109,7 @@ pub fn System.drop_seed(edit self, orbit: Orbit) -> Landing {
     invariant @planets.sum(planet => planet.mass()) + body.mass() + @disk.mass() == @starting_mass
     invariant body.gas == 0 or body.dust() > @rules.critical_mass
     invariant every planet in @planets { planet.gas == 0 or planet.dust() > @rules.critical_mass }
+    invariant every planet in @planets { planet.has_its_gas(@rules.critical_mass, @disk.rings) }
     invariant every planet in @planets { planet.dust() > 0 }
     invariant body.dust() > 0 or @disk.has_dust_at(body.orbit.radius)
     invariant are_all_apart(@planets, @rules.spacing, @star.mass)

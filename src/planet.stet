@@ -1,5 +1,5 @@
 // A body that grows from a seed by sweeping the disk.
-import ./disk { Band, DustDisk, Ring, dust_beyond, has_gained_no_dust, has_no_gas_in, touches }
+import ./disk { Band, DustDisk, Ring, dust_beyond, has_gained_nothing, has_no_gas_in, touches }
 import ./orbit { Orbit }
 import ./star { Star, StarMass }
 import ./units { Mass, earth, max_distance, max_mass }
@@ -90,6 +90,11 @@ spec fn Planet.has_reached(self, ring: Ring) -> Bool {
   any mass in 0..=@mass() { touches(reach_of(@orbit, mass, @star.mass), ring) }
 }
 
+// The planet has all the gas that it can hold, or there's none left in its reach.
+pub spec fn Planet.has_its_gas(self, critical_mass: Mass, rings: [Ring]) -> Bool {
+  @gas >= gas_capacity(@dust(), critical_mass) or has_no_gas_in(@reach(), rings)
+}
+
 // Gathers what's within reach, again and again as the reach widens, until there's no more to gain.
 internal fn Planet.sweep(edit self, edit disk: DustDisk, critical_mass: Mass) {
   proved require @mass() + disk.mass() <= max_mass
@@ -104,13 +109,13 @@ internal fn Planet.sweep(edit self, edit disk: DustDisk, critical_mass: Mass) {
     == (dust_beyond(frost_line, old disk.rings) - dust_beyond(frost_line, disk.rings)) / 2
 
   // It takes gas until it's full or there's none in reach, and takes no more.
-  claim @gas >= gas_capacity(@dust(), critical_mass) or has_no_gas_in(@reach(), disk.rings)
+  claim @has_its_gas(critical_mass, disk.rings)
   claim @gas == old @gas or @gas <= gas_capacity(@dust(), critical_mass)
   claim every ring in disk.rings {
     if touches(@reach(), ring) { ring.dust == 0 }
   }
 
-  claim has_gained_no_dust(old disk.rings, disk.rings)
+  claim has_gained_nothing(old disk.rings, disk.rings)
   claim every at, ring in old disk.rings { disk.rings[at] == ring or @has_reached(ring) }
   claim if (old disk).has_dust_at(@orbit.radius) { @dust() > 0 }
   claim @seed == old @seed and @orbit == old @orbit and @collisions == old @collisions
@@ -122,7 +127,8 @@ internal fn Planet.sweep(edit self, edit disk: DustDisk, critical_mass: Mass) {
     invariant @dust() + disk.dust == (old self).dust() + old disk.dust
       and disk.dust <= old disk.dust
     invariant @gas + disk.gas == old @gas + old disk.gas and disk.gas <= old disk.gas
-    invariant has_gained_no_dust(old disk.rings, disk.rings)
+    invariant @gas == old @gas or @gas <= gas_capacity(@dust(), critical_mass)
+    invariant has_gained_nothing(old disk.rings, disk.rings)
 
     // Each pass's band is the reach of the mass that it began with, and the mass never falls.
     invariant every at, ring in old disk.rings { disk.rings[at] == ring or @has_reached(ring) }
