@@ -147,6 +147,7 @@ pub fn System.drop_seed(edit self, orbit: Orbit) -> Landing {
 // orbits are likelier. If the disk has no rings, nothing is dropped.
 pub fn System.drop_random_seed(edit self, edit rng: Rng) -> Landing {
   claim @seeds_dropped == old @seeds_dropped + Int(not @disk.rings.is_empty())
+  claim if not @disk.rings.is_empty() { System.drop_seed called }
   claim before System.drop_seed(system, orbit) {
     orbit.eccentricity <= system.rules.max_eccentricity
       and any ring in system.disk.rings { ring.inner <= orbit.radius < ring.outer }
