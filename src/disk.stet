@@ -135,6 +135,7 @@ internal fn DustDisk.take_gas(edit self, band: Band, limit: Mass) -> Mass {
   var taken = 0
   (first, end) = @touched_by(band)
   for at in first..end {
+    // The disk's total is only brought up to date after the loop.
     invariant @rings.sum(ring => ring.gas) + taken == @gas
 
     share = min(@rings[at].gas, limit - taken)

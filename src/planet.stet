@@ -130,6 +130,11 @@ internal fn Planet.sweep(edit self, edit disk: DustDisk, critical_mass: Mass) {
     invariant @gas == old @gas or @gas <= gas_capacity(@dust(), critical_mass)
     invariant has_gained_nothing(old disk.rings, disk.rings)
 
+    // A seed's own ring keeps its dust until the seed has some.
+    invariant if (old disk).has_dust_at(@orbit.radius) {
+      @dust() > 0 or disk.has_dust_at(@orbit.radius)
+    }
+
     // Each pass's band is the reach of the mass that it began with, and the mass never falls.
     invariant every at, ring in old disk.rings { disk.rings[at] == ring or @has_reached(ring) }
     decreases disk.dust + disk.gas
