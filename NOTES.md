@@ -4,7 +4,13 @@
 - SPEC.md speaks of "the critical mass", and gives no formula. Here it's one number that the caller
   chooses, the same at every distance, and it's compared with a body's dust alone.
 - SPEC.md doesn't list the spacing rules. Here there are three: mutual Hill radii, a ratio of orbits
-  and a fixed gap. Orbits that cross are merged under all of them.
+  and a fixed gap. Orbits that cross are merged under all of them. All three compare the orbits'
+  radii, so two eccentric orbits can pass far closer than the rule's distance. Should a rule measure
+  from one orbit's farthest point to the next one's nearest? That would change most systems.
+- Can a list of rings come from someone hostile? Here it's assumed not. A sweep looks at every ring
+  in reach on each pass, so rings that are laid out to be reached one at a time take time that goes
+  with the square of their number: about a second for 40,000, and most of a minute for 160,000.
+  Remembering which rings are empty would cure that.
 
 ## Rules that must always hold
 1. No mass appears or vanishes. After every seed, the planets and the remaining rings add up to the
@@ -31,6 +37,8 @@
 - The frost line is at 2.7 AU times the square root of the star's brightness. A profile gives twice
   the dust to the rings that start at or beyond it, and half the dust that a sweep gathers from
   them is ice. An odd unit is rock.
+- Dust comes in whole units, so where a profile's rings would get less than one each, some get none.
+  That part of the disk then shows as many small belts, even before a seed is dropped.
 - A profile's rings widen by a steady factor. It has 1,000 of them and a falloff of 1.8, unless the
   caller says otherwise.
 - The Sun's typical disk runs from 0.3 to 45 AU, with 55 Earths of dust and 2,000 of gas. For other

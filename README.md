@@ -3,7 +3,8 @@ A Stet package that grows fictional planetary systems. You give it a star, a dis
 and random numbers. It drops seeds into orbits, lets each one sweep up the rings within its widening
 reach, and merges the bodies that crowd each other. You get planets with masses, years and rough
 kinds, the belts that are left, and the collisions that built each world. It follows the outline of
-Dole's 1970 model, and is tuned for games, not for science. A system takes about 30 microseconds.
+Dole's 1970 model, and is tuned for games, not for science. A system takes about 30 microseconds,
+and making its disk about 60.
 
 ## Getting started
 Add it with `stet add DIR games/accrete`, where DIR is this folder.
@@ -28,8 +29,10 @@ fn main() {
 
 Masses and distances are whole numbers: millionths of the Earth's mass, and millionths of an AU.
 Write them as `5 * earth` or `au / 4`. A disk or a star can weigh up to a billion Earths, and a
-disk can reach a million AU. `Star`, `spread` and `DustDisk` fail with a reason if their input is
-impossible.
+disk can reach a million AU. A distance is at least one unit. A number that doesn't fit its field,
+such as an inner edge of 0, causes a panic, so check one from outside with `Distance.of(n)`,
+`Mass.of(n)` and the like. `Star`, `spread` and `DustDisk` fail with a reason if their input is
+impossible in any other way.
 
 There are two demos:
 
@@ -101,10 +104,13 @@ fn main() {
 These hold for every star, disk and set of rules, after every seed:
 - The planets and the remaining rings add up to the disk's starting mass exactly. So do the
   planets, the belts and the remaining gas.
-- A planet has gas only if its dust is above the critical mass. A sweep takes gas until the body has
-  its x² Earths, to within a unit, or there's none in reach, and takes no more.
+- A planet has gas only if its dust is above the critical mass. If it's x Earths above, it has at
+  least x² Earths of gas, or there's none left in its reach. A sweep stops within a unit of that.
+- No ring ever gains dust or gas.
+- Half the dust that a sweep takes from beyond the frost line is ice, and the rest is rock.
 - Every pair of planets is at least as far apart as the spacing rule says, in exact arithmetic, and
-  no two orbits touch or cross.
+  no two orbits touch or cross. A planet's `farthest()` is always less than the next one's
+  `nearest()`.
 - Two bodies are merged only if they break that rule. Under the Hill rule that includes a pair that
   would break it if a Hill radius were wider by a ten-millionth of their mean distance from the star.
 - A sweep changes only rings that the body reaches, or would reach if it were lighter. No dust is
@@ -134,9 +140,10 @@ and a wrong one would panic. The package has no other panic.
 - In `spread`, that `pow` gives each ring a relative density from 0 to 1, and the densest ring 1.
 
 ## What's only tested
-- How far a body reaches, how much of its dust is ice, which crowding planet it merges with first,
-  where it ends up, and the rest of what each collision records. These are compared with a plain
-  model after every seed, under all three spacing rules, for placed seeds and for random ones.
+- How far a body reaches, where the frost line is, which rings in reach give up their gas, which
+  crowding planet a body merges with first, where it ends up, and the rest of what each collision
+  records. These are compared with a plain model after every seed, under all three spacing rules,
+  for placed seeds and for random ones.
 - That a reach never shrinks as the body grows.
 - How likely each ring, radius and eccentricity is, and which random numbers are drawn for them.
 - Where a profile's rings meet, how it shares its mass among them, and a typical disk's numbers.
