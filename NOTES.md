@@ -1,16 +1,10 @@
 # Notes
 
 ## Open questions
-- SPEC.md speaks of "the critical mass", and gives no formula. Here it's one number that the caller
-  chooses, the same at every distance, and it's compared with a body's dust alone.
-- SPEC.md doesn't list the spacing rules. Here there are three: mutual Hill radii, a ratio of orbits
-  and a fixed gap. Orbits that cross are merged under all of them. All three compare the orbits'
-  radii, so two eccentric orbits can pass far closer than the rule's distance. Should a rule measure
-  from one orbit's farthest point to the next one's nearest? That would change most systems.
-- Can a list of rings come from someone hostile? Here it's assumed not. A sweep looks at every ring
-  in reach on each pass, so rings that are laid out to be reached one at a time take time that goes
-  with the square of their number: about a second for 40,000, and most of a minute for 160,000.
-  Remembering which rings are empty would cure that.
+- Should a hold leave a unit to spare for rounding? The ticket says that numbers are whole units, so
+  a gap is measured here from one orbit's `farthest()` to the next one's `nearest()`. In those units
+  two planets' moons never meet. But both ends are rounded inward, so a game that draws the exact
+  ellipses can see the paths of two neighbors' outermost moons overlap by less than one unit.
 
 ## Rules that must always hold
 1. No mass appears or vanishes. After every seed, the planets and the remaining rings add up to the
@@ -21,8 +15,17 @@
 5. The belts are exactly the dust that's left, and no planet orbits inside one.
 6. Every seed that took root is either a planet or was absorbed in one recorded collision.
 7. The same star, disk, rules and random numbers always grow the same system.
+8. A planet's globe, moons and ring add up exactly to its rock, ice and gas. Only a globe whose dust
+   is above the critical mass has gas.
+9. Every moon is beyond its planet's Roche limit and within its hold. It can never meet another
+   moon, a planetary ring, another planet or a belt.
+10. Moons change no planet, belt or collision, and cost no time in a game that never asks for them.
 
 ## Other rules that a user would notice
+- The critical mass is one number at every distance, and it's compared with a body's dust alone.
+- There are three spacing rules, and all are measured between radii. So two eccentric orbits can
+  pass far closer than the rule's distance.
+- A list of rings is trusted, so nothing limits the time that a sweep of it takes.
 - A ring is swept whole, so a few wide rings give a few large planets.
 - A random seed is equally likely to land in each ring, whatever its width or dust, and then
   anywhere across it. Its eccentricity is the lesser of two even draws up to `max_eccentricity`.
@@ -47,3 +50,14 @@
   at least a quarter of its dust is ice, and a gas dwarf if not. Of the rest, one under 0.05 Earths
   is a dwarf, and the others are icy or rocky by the same quarter.
 - A planet is temperate from 225 K to 320 K. Its year leaves out its own mass.
+- The Roche limit is 200 units times the cube root of the planet's mass in Earths, rounded up. The
+  hold is the greatest distance that's at most a third of the Hill radius, and less than half the
+  gap on either side. If the hold isn't beyond the Roche limit, the planet is all globe.
+- A planet offers a twentieth of the dust of each body that its own seed absorbed, oldest first, and
+  then dust that weighs a ten-thousandth of its gas, half that, and so on. It skips a piece that's
+  under 100 units, would bring those taken over a tenth of its dust, or would leave a globe with gas
+  at or below the critical mass. A piece has the planet's share of ice, rounded down.
+- The first piece taken circles at the hold, and each later one at half the previous distance. Those
+  beyond the Roche limit are moons, and the others make one ring, from half that limit to the limit.
+- A month follows the law of a year, with the planet's whole mass and 365.25 days to a year.
+- Moons and rings follow the system as it stands, so a later seed can change them.
