@@ -60,8 +60,13 @@ test "a collision records the seed that set it off, and both bodies as they were
   expect system.planets[0].collisions == [
     Collision {
       during_seed: 2,
-      survivor: Body { seed: 2, orbit: Orbit { radius: 2 * au, eccentricity: 100 }, mass: 30 },
-      absorbed: Body { seed: 0, orbit: Orbit { radius: au }, mass: 10 },
+      survivor: Body {
+        seed: 2,
+        orbit: Orbit { radius: 2 * au, eccentricity: 100 },
+        mass: 30,
+        dust: 30,
+      },
+      absorbed: Body { seed: 0, orbit: Orbit { radius: au }, mass: 10, dust: 10 },
     },
   ]
 }

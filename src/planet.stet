@@ -13,8 +13,8 @@ pub type Kind = dwarf | rocky | icy | gas_dwarf | ice_giant | gas_giant
 // A planet is temperate from 225 K to 320 K. That takes in the Earth, and just takes in Mars.
 pub type Climate = hot | temperate | cold
 
-// A planet as it was at one moment.
-pub data Body { seed: Int, orbit: Orbit, mass: Mass }
+// A planet as it was at one moment. Its dust is the part of its mass that wasn't gas.
+pub data Body { seed: Int, orbit: Orbit, mass: Mass, dust: Mass }
 
 // Two bodies just before they merged. `during_seed` is the seed whose drop led to it, and the
 // merged body kept the survivor's seed number.
@@ -43,8 +43,9 @@ pub fn Planet.mass(self) -> Mass { @rock + @ice + @gas }
 
 internal fn Planet.body(self) -> Body {
   claim result.seed == @seed and result.orbit == @orbit and result.mass == @rock + @ice + @gas
+  claim result.dust == @rock + @ice
 
-  Body { seed: @seed, orbit: @orbit, mass: @mass() }
+  Body { seed: @seed, orbit: @orbit, mass: @mass(), dust: @dust() }
 }
 
 // The length of its year, in Earth years.

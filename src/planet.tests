@@ -75,6 +75,13 @@ test "a merged planet has all of both, on an orbit nearer the heavier one's" {
     == [Collision { during_seed: 1, survivor: heavy.body(), absorbed: light.body() }]
 }
 
+test "a collision records each body's dust, without its gas" {
+  light = Planet { ..rocky(0, 5), ice: 2, gas: 1 }
+  heavy = Planet { ..rocky(1, 20), gas: 10 }
+  expect merge(light, heavy, 1).collisions.map(each => (each.survivor.dust, each.absorbed.dust))
+    == [(20, 7)]
+}
+
 test "of two equal planets, the older survives" {
   expect merge(rocky(3, 9), rocky(4, 9), 4).seed == 3
   expect merge(rocky(4, 9), rocky(3, 9), 4).seed == 3

@@ -2,7 +2,7 @@ import ./orbit { Eccentricity, Orbit }
 import ./units { Mass, au, earth, max_distance, max_mass, sun }
 
 fn body(radius: Distance, mass: Mass = earth, eccentricity: Eccentricity = 0) -> Body {
-  Body { seed: 0, orbit: Orbit { radius, eccentricity }, mass }
+  Body { seed: 0, orbit: Orbit { radius, eccentricity }, mass, dust: mass }
 }
 
 test "a gap or a percentage may be met exactly" {

@@ -20,7 +20,8 @@ data World {
 fn World.mass(self) -> Int { @rock + @ice + @gas }
 
 fn World.snapshot(self) -> Body {
-  Body { seed: @seed, orbit: Orbit { radius: @radius, eccentricity: @eccentricity }, mass: @mass() }
+  orbit = Orbit { radius: @radius, eccentricity: @eccentricity }
+  Body { seed: @seed, orbit, mass: @mass(), dust: @rock + @ice }
 }
 
 data Model {
@@ -153,7 +154,8 @@ fn Model.expect_same(self, system: System) {
   expect system.planets.size == @worlds.size
   for at, planet in system.planets {
     world = @worlds[at]
-    expect Body { seed: planet.seed, orbit: planet.orbit, mass: planet.mass() } == world.snapshot()
+    body = Body { seed: planet.seed, orbit: planet.orbit, mass: planet.mass(), dust: planet.dust() }
+    expect body == world.snapshot()
     expect (planet.rock, planet.ice, planet.gas) == (world.rock, world.ice, world.gas)
     expect planet.collisions == world.hits.map(hit => @log[hit])
   }
