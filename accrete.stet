@@ -10,6 +10,7 @@ import ./src/growth
 import ./src/orbit
 import ./src/planet
 import ./src/profile
+import ./src/satellites
 import ./src/spacing
 import ./src/star
 import ./src/units
@@ -41,6 +42,8 @@ pub type Body = planet.Body
 pub type Collision = planet.Collision
 pub type Orbit = orbit.Orbit
 pub type Eccentricity = orbit.Eccentricity
+
+pub type Satellites = satellites.Satellites
 
 pub type Spacing = spacing.Spacing
 pub type HillRadii = spacing.HillRadii

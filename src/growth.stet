@@ -1,8 +1,10 @@
 // A planetary system, which grows one seed at a time.
 import random { Rng }
 import ./disk { Band, Belt, DustDisk, Ring, are_belts_of, has_gained_nothing, touches }
+import ./limits { hold_of }
 import ./orbit { Eccentricity, Orbit }
 import ./planet { Body, Collision, Planet, merge }
+import ./satellites { Satellites, divide }
 import ./spacing { Spacing, are_apart, are_clearly_apart }
 import ./star { Star, StarMass }
 import ./units { Mass, earth, max_mass }
@@ -74,6 +76,12 @@ pub fn System.belts(self) -> List<Belt> {
   }
 
   @disk.belts()
+}
+
+// Each planet's moons and ring, in the order of `planets`. They're worked out on each call from the
+// system as it stands, so a later seed can change them.
+pub fn System.satellites(self) -> List<Satellites> {
+  List.filled_by(@planets.size, at => divide(@planets[at], hold_of(@planets, at, @star.mass)))
 }
 
 // Drops a seed into an orbit. If it takes root, it sweeps the disk, merges with the nearest planet

@@ -1,0 +1,54 @@
+import ./disk { DustDisk, Ring }
+import ./orbit { Eccentricity, Orbit }
+import ./star { Star }
+import ./units { au, max_mass, sun }
+
+test roche_limit_of {
+  1                   => 2
+  2                   => 3
+  earth - 1           => 200
+  earth               => 200
+  earth + 1           => 201
+  325 * earth         => 1376
+  max_mass            => 200_000
+  999_985_000_074_999 => 199_999
+  999_985_000_075_000 => 200_000
+}
+
+test "a cube root is exact on both sides of every cube" (root: Distance) {
+  cubed = i128(root) * root * root
+  expect cube_root(cubed) == root and cube_root(cubed - 1) == root - 1
+}
+
+fn planet(radius: Distance, dust: Mass, eccentricity: Eccentricity = 0) -> Planet {
+  var disk = DustDisk([Ring { inner: radius - 1, outer: radius, dust, gas: 0 }])
+  var grown = Planet.from_seed(Star(1.0, 1.0), 0, Orbit { radius, eccentricity })
+  grown.sweep(edit disk, 0)
+  grown
+}
+
+test "a lone planet holds a third of its Hill radius, measured at its nearest" {
+  expect hold_of([planet(au, earth)], 0, sun) == 3334
+  expect hold_of([planet(2 * au, earth, 500)], 0, sun) == 3334
+}
+
+test "a hold can be exactly a third of the Hill radius, at the greatest distance and mass" {
+  // The Hill radius is a tenth of the orbit's.
+  star_mass = max_mass
+  mass = star_mass * 3 / 1000
+  radius = max_distance - 10
+  expect hold_of([planet(radius, mass)], 0, star_mass) == radius / 30
+  expect hold_of([planet(radius, mass - 1)], 0, star_mass) == radius / 30 - 1
+}
+
+test "a hold is less than half of the narrower gap" {
+  (gap, hold) = each((1, 0), (2, 0), (3, 1), (1000, 499), (1001, 500))
+  middle = planet(au, earth, 100)
+  expect hold_of([planet(900_000 - gap, 1), middle, planet(2 * au, 1)], 1, sun) == hold
+  expect hold_of([planet(au / 2, 1), middle, planet(1_100_000 + gap, 1)], 1, sun) == hold
+}
+
+test "a planet far heavier than its star holds less than half the way to it" {
+  mass = each(11, 80, 81, max_mass)
+  expect hold_of([planet(max_distance, mass)], 0, 1) == max_distance / 2 - 1
+}
