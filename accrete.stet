@@ -44,6 +44,9 @@ pub type Orbit = orbit.Orbit
 pub type Eccentricity = orbit.Eccentricity
 
 pub type Satellites = satellites.Satellites
+pub type Globe = satellites.Globe
+pub type Moon = satellites.Moon
+pub type PlanetaryRing = satellites.PlanetaryRing
 
 pub type Spacing = spacing.Spacing
 pub type HillRadii = spacing.HillRadii

@@ -81,7 +81,9 @@ pub fn System.belts(self) -> List<Belt> {
 // Each planet's moons and ring, in the order of `planets`. They're worked out on each call from the
 // system as it stands, so a later seed can change them.
 pub fn System.satellites(self) -> List<Satellites> {
-  List.filled_by(@planets.size, at => divide(@planets[at], hold_of(@planets, at, @star.mass)))
+  List.filled_by(@planets.size, at => {
+    divide(@planets[at], hold_of(@planets, at, @star.mass), @rules.critical_mass)
+  })
 }
 
 // Drops a seed into an orbit. If it takes root, it sweeps the disk, merges with the nearest planet

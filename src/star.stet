@@ -1,5 +1,5 @@
 // A star, and what its mass and light mean at a distance from it.
-import ./units { Distance, au, in_au, max_mass, sun }
+import ./units { Distance, Mass, au, in_au, max_mass, sun }
 
 // In the Sun's light, water stays frozen beyond this many AU.
 const solar_frost_line = 2.7
@@ -40,9 +40,13 @@ pub fn Star.suns(self) -> F64 {
 // The distance, in whole units, from which dust is partly ice.
 pub fn Star.frost_line(self) -> F64 { solar_frost_line * F64(au) * @brightness.sqrt() }
 
-// How many Earth years an orbit of this radius takes, by Kepler's third law.
-pub fn Star.year_at(self, radius: Distance) -> F64 {
-  in_au(radius) * (in_au(radius) / @suns()).sqrt()
+// How many Earth years an orbit of this radius takes.
+pub fn Star.year_at(self, radius: Distance) -> F64 { orbital_years(radius, @mass) }
+
+// How many Earth years it takes to circle a star or a planet, by Kepler's third law.
+internal fn orbital_years(radius: Distance, central_mass: Mass) -> F64 {
+  suns = F64(central_mass) / F64(sun)
+  in_au(radius) * (in_au(radius) / suns).sqrt()
 }
 
 // The kelvins of a black ball with no air at this distance.

@@ -1,5 +1,7 @@
 // Worked examples of moons and rings, as a game sees them.
-import accrete { Distance, DustDisk, Mass, Orbit, Ring, Rules, Spacing, Star, System, au, earth }
+import accrete {
+  Distance, DustDisk, Globe, Mass, Orbit, Ring, Rules, Satellites, Spacing, Star, System, au, earth,
+}
 
 fn ring(inner: Distance, outer: Distance, dust: Mass, gas: Mass = 0) -> Ring {
   Ring { inner, outer, dust, gas }
@@ -10,6 +12,23 @@ fn grown(spacing: Spacing, rings: [Ring], radii: [Distance]) -> System {
   var system = System(Star(1.0, 1.0), DustDisk(rings), Rules { spacing })
   for radius in radii { expect system.drop_seed(Orbit { radius }) == :took_root }
   system
+}
+
+fn only_satellites(system: System) -> Satellites {
+  expect system.planets.size == 1
+  system.satellites()[0]
+}
+
+// Each moon's seed, distance, rock and ice.
+fn outline(satellites: Satellites) -> List<(Int?, Int, Int, Int)> {
+  satellites.moons.map(moon => (moon.seed, moon.distance, moon.rock, moon.ice))
+}
+
+fn expect_all_globe(system: System, at: Int = 0) {
+  planet = system.planets[at]
+  satellites = system.satellites()[at]
+  expect satellites.globe == Globe { rock: planet.rock, ice: planet.ice, gas: planet.gas }
+  expect satellites.moons.is_empty() and satellites.ring is none
 }
 
 const home_rings: List<Ring> = [
@@ -41,4 +60,56 @@ test "a new neighbor narrows a planet's hold" {
 
   _ = system.drop_seed(Orbit { radius: 7 * au, eccentricity: 280 })
   expect system.satellites().map(each => each.hold) == [19_999, 16_806]
+}
+
+test "a collision leaves a moon at the hold" {
+  var system = grown(:percent(50), home_rings, [au])
+  expect_all_globe(system)
+
+  _ = system.drop_seed(Orbit { radius: 1_200_000 })
+  home = only_satellites(system)
+  expect outline(home) == [(1, 3661, 10_000, 0)] and home.ring is none
+  expect home.moons[0].mass() == 10_000 and home.moons[0].month.to_fixed(2) == "42.62"
+  expect home.globe == Globe { rock: 1_190_000, ice: 0, gas: 0 }
+}
+
+test "a later collision's moon is at half the distance" {
+  rings = [ring(780_000, 820_000, 400_000)] + home_rings
+  home = only_satellites(grown(:percent(50), rings, [au, 1_200_000, 800_000]))
+  expect home.roche_limit == 234
+  expect outline(home) == [(2, 1901, 20_000, 0), (1, 3802, 10_000, 0)]
+  expect home.globe == Globe { rock: 1_570_000, ice: 0, gas: 0 }
+}
+
+test "an absorbed body's moons are lost into the planet" {
+  rings = home_rings + [ring(1_450_000, 1_550_000, 3 * earth)]
+  system = grown(:percent(50), rings, [au, 1_200_000, 1_500_000])
+  expect system.planets[0].seed == 2 and system.planets[0].collisions.size == 2
+  expect outline(only_satellites(system)) == [(0, 7352, 60_000, 0)]
+}
+
+// Merges two bodies near 1 AU, of which the first may have gas in reach.
+fn merged(first: Mass, second: Mass, gas: Mass = 0) -> System {
+  rings = [ring(950_000, 1_050_000, first, gas), ring(1_150_000, 1_250_000, second)]
+  grown(:percent(50), rings, [au, 1_200_000])
+}
+
+test "a piece is skipped if the globe needs it to keep its gas" {
+  system = merged(4 * earth, 1_020_000, earth)
+  expect (system.planets[0].rock, system.planets[0].gas) == (5_020_000, 401)
+  expect_all_globe(system)
+
+  airless = only_satellites(merged(4 * earth, 1_020_000))
+  expect outline(airless) == [(1, 5941, 51_000, 0)] and airless.globe.mass() == 4_969_000
+}
+
+test "a globe with gas can be left one unit above the critical mass, but not at it" {
+  expect_all_globe(merged(4_050_000, earth, 1))
+  expect only_satellites(merged(4_050_001, earth, 1)).globe
+    == Globe { rock: 5 * earth + 1, ice: 0, gas: 1 }
+}
+
+test "a piece of 100 units is taken, and one of 99 isn't" {
+  expect only_satellites(merged(earth, 2000)).moons.map(moon => moon.mass()) == [100]
+  expect_all_globe(merged(earth, 1999))
 }
