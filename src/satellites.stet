@@ -89,6 +89,13 @@ fn pieces_of(planet: Planet) -> List<Piece> {
     }
   }
 
+  // These are dust too, and the gas only says how much.
+  var mass = planet.gas / 10_000
+  while mass >= min_piece {
+    pieces.push(Piece { mass, seed: none })
+    mass /= 2
+  }
+
   pieces
 }
 

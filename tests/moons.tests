@@ -1,6 +1,7 @@
 // Worked examples of moons and rings, as a game sees them.
 import accrete {
-  Distance, DustDisk, Globe, Mass, Orbit, Ring, Rules, Satellites, Spacing, Star, System, au, earth,
+  Distance, DustDisk, Globe, Mass, Orbit, PlanetaryRing, Ring, Rules, Satellites, Spacing, Star,
+  System, au, earth,
 }
 
 fn ring(inner: Distance, outer: Distance, dust: Mass, gas: Mass = 0) -> Ring {
@@ -112,4 +113,54 @@ test "a globe with gas can be left one unit above the critical mass, but not at 
 test "a piece of 100 units is taken, and one of 99 isn't" {
   expect only_satellites(merged(earth, 2000)).moons.map(moon => moon.mass()) == [100]
   expect_all_globe(merged(earth, 1999))
+}
+
+const giant_globe = Globe { rock: 12_470_058, ice: 12_470_061, gas: 300 * earth }
+
+test "a giant has a family of moons and a ring, without any collision" {
+  giant = only_satellites(grown(:gap(1), giant_rings, [5 * au]))
+  expect giant.moons.map(moon => moon.distance)
+    == [1791, 3582, 7164, 14_329, 28_658, 57_316, 114_633]
+  expect giant.moons.map(moon => moon.mass()) == [468, 937, 1875, 3750, 7500, 15_000, 30_000]
+  expect giant.moons.all(moon => moon.seed is none)
+  expect (giant.moons[1].rock, giant.moons[1].ice) == (469, 468)
+  expect giant.moons[6].month.to_fixed(2) == "453.73"
+  expect giant.ring == PlanetaryRing { inner: 688, outer: 1376, rock: 176, ice: 175 }
+  expect giant.globe == giant_globe
+}
+
+test "a new neighbor turns a giant's inner moons into ring" {
+  var system = grown(:gap(1), giant_rings, [5 * au])
+  _ = system.drop_seed(Orbit { radius: 7 * au, eccentricity: 280 })
+  giant = system.satellites()[0]
+  expect giant.moons.map(moon => moon.distance) == [2499, 4999, 9999, 19_999]
+  expect giant.ring == PlanetaryRing { inner: 688, outer: 1376, rock: 1817, ice: 1814 }
+  expect giant.globe == giant_globe
+  expect_all_globe(system, 1)
+}
+
+test "a giant that's very near its star is all globe" {
+  system = grown(:gap(1), [ring(40_000, 60_000, 25 * earth, 300 * earth)], [50_000])
+  expect system.satellites().map(each => (each.roche_limit, each.hold)) == [(1376, 1146)]
+  expect_all_globe(system)
+}
+
+test "a piece that would be over the tenth is skipped, and later ones are still taken" {
+  rings = [ring(4_900_000, 5_100_000, 2000 * earth, 3_000_000 * earth)]
+  giant = only_satellites(grown(:gap(1), rings, [5 * au]))
+  expect giant.moons.size == 7
+  expect giant.moons[5..].map(moon => (moon.mass(), moon.distance))
+    == [(37_500_000, 1_202_607), (150 * earth, 2_405_215)]
+  expect giant.ring?.mass() == 12_158
+  expect giant.globe.rock + giant.globe.ice == 1_800_000_050
+}
+
+test "a collision's piece comes before the gas's, and leaves out the absorbed body's gas" {
+  rings = [
+    ring(950_000, 1_050_000, 10 * earth, earth),
+    ring(1_350_000, 1_450_000, 8 * earth, earth),
+  ]
+
+  moons = only_satellites(grown(:percent(50), rings, [au, 1_400_000])).moons
+  expect moons.map(moon => (moon.seed, moon.mass())) == [(none, 100), (none, 200), (1, 400_000)]
 }
