@@ -25,6 +25,33 @@ fn expect_sound(system: System) {
 
     expect_whole_history(world)
   }
+
+  expect_sound_satellites(system)
+}
+
+fn expect_sound_satellites(system: System) {
+  // How far from the star the previous planet, its moons and its ring ever go.
+  var previous_end = 0
+  for at, around in system.satellites() {
+    world = system.planets[at]
+    (globe, moons) = (around.globe, around.moons)
+    expect globe.rock + moons.sum(moon => moon.rock) + (around.ring?.rock else 0) == world.rock
+    expect globe.ice + moons.sum(moon => moon.ice) + (around.ring?.ice else 0) == world.ice
+    expect globe.gas == world.gas
+    expect globe.gas == 0 or globe.rock + globe.ice > system.rules.critical_mass
+
+    var extent: Int = around.ring?.outer else 0
+    for moon in moons {
+      expect max(extent, around.roche_limit) < moon.distance <= around.hold
+      extent = moon.distance
+    }
+
+    expect previous_end < world.orbit.nearest() - extent
+    previous_end = world.orbit.farthest() + extent
+    for belt in system.belts() {
+      expect belt.outer <= world.orbit.nearest() - extent or previous_end < belt.inner
+    }
+  }
 }
 
 // Replays the collisions, in which a body never loses mass and is never seen after it's absorbed.

@@ -1,9 +1,10 @@
 // Compares the package with a slow, plain version of the rules in README.md, after every seed. The
 // model looks at every ring and every planet each time, and calls none of the package's code.
 import accrete {
-  Body, Collision, DustDisk, Eccentricity, Orbit, Profile, Ring, Rules, Landing, Spacing, Star,
-  StarMass, System, au, earth,
+  Body, Collision, DustDisk, Eccentricity, Globe, Orbit, PlanetaryRing, Profile, Ring, Rules,
+  Landing, Satellites, Spacing, Star, StarMass, System, au, earth,
 }
+import big { Integer }
 import random { Rng }
 
 data World {
@@ -18,6 +19,9 @@ data World {
 }
 
 fn World.mass(self) -> Int { @rock + @ice + @gas }
+
+fn World.nearest(self) -> Int { @radius - @radius * @eccentricity / 1000 }
+fn World.farthest(self) -> Int { @radius + @radius * @eccentricity / 1000 }
 
 fn World.snapshot(self) -> Body {
   orbit = Orbit { radius: @radius, eccentricity: @eccentricity }
@@ -148,6 +152,90 @@ fn mean(a: i128, a_mass: i128, b: i128, b_mass: i128) -> Int {
   Int((a * a_mass + b * b_mass) / (a_mass + b_mass))
 }
 
+fn World.roche_limit(self) -> Int {
+  estimate = 200.0 * (F64(@mass()) / 1e6).cbrt()
+  var limit: i128 = (estimate.to_int() else panic("a finite limit")) - 1
+  while limit * limit * limit * earth < i128(200 * 200 * 200) * @mass() { limit += 1 }
+  Int(limit)
+}
+
+fn Model.hold(self, at: Int) -> Int {
+  world = @worlds[at]
+  var gaps: List<Int> = [world.nearest() - if at == 0 { 0 } else { @worlds[at - 1].farthest() }]
+  if @worlds.get(at + 1) is some(next) { gaps.push(next.nearest() - world.farthest()) }
+
+  // It starts a little too far out, and steps in.
+  hill = F64(world.nearest()) * (F64(world.mass()) / (3.0 * F64(@star.mass))).cbrt()
+  var hold = (hill / 3.0 + 2.0).to_int() else panic("a finite Hill radius")
+  for gap in gaps { hold = min(hold, gap / 2) }
+  while gaps.any(gap => 2 * hold >= gap) or @is_beyond_hill(world, 3 * hold) { hold -= 1 }
+  hold
+}
+
+fn Model.is_beyond_hill(self, world: World, distance: Int) -> Bool {
+  left = Integer.from_int(distance).pow(3).mul_int(3 * @star.mass)
+  left.compare(Integer.from_int(world.nearest()).pow(3).mul_int(world.mass())) > 0
+}
+
+data Piece { seed: Int?, rock: Int, ice: Int }
+
+// The pieces that are taken, in order.
+fn Model.pieces(self, world: World) -> List<Piece> {
+  var offers = List<(Int?, Int)>()
+  for collision in @log.filter(each => each.survivor.seed == world.seed) {
+    offers.push((collision.absorbed.seed, collision.absorbed.dust / 20))
+  }
+
+  for halvings in 0..40 { offers.push((none, world.gas / 10_000 / 2.pow(halvings))) }
+
+  dust = world.rock + world.ice
+  var pieces = List<Piece>()
+  for (seed, mass) in offers {
+    total = pieces.sum(piece => piece.rock + piece.ice) + mass
+    if mass < 100 or total * 10 > dust { continue }
+    if world.gas > 0 and dust - total <= @rules.critical_mass { continue }
+    ice = Int(i128(mass) * world.ice / dust)
+    pieces.push(Piece { seed, rock: mass - ice, ice })
+  }
+
+  pieces
+}
+
+fn Model.expect_same_satellites(self, at: Int, satellites: Satellites) {
+  world = @worlds[at]
+  roche_limit = world.roche_limit()
+  hold = @hold(at)
+  expect (satellites.roche_limit, satellites.hold) == (roche_limit, hold)
+
+  pieces: List<Piece> = if hold > roche_limit { @pieces(world) } else { [] }
+  rock = world.rock - pieces.sum(piece => piece.rock)
+  ice = world.ice - pieces.sum(piece => piece.ice)
+  expect satellites.globe == Globe { rock, ice, gas: world.gas }
+
+  places = List.filled_by(40, halvings => hold / 2.pow(halvings))
+  count = min(pieces.size, places.count(distance => distance > roche_limit))
+  expect satellites.moons.size == count
+  for order, moon in satellites.moons.reversed() {
+    expect Piece { seed: moon.seed, rock: moon.rock, ice: moon.ice } == pieces[order]
+    expect moon.distance == places[order]
+    days = 365.25 * ((F64(moon.distance) / 1e6).powi(3) * 332_946e6 / F64(world.mass())).sqrt()
+    expect (moon.month / days - 1.0).abs() < 1e-14
+  }
+
+  rest = pieces[count..]
+  expect satellites.ring
+    == if rest.is_empty() {
+      none
+    } else {
+      PlanetaryRing {
+        inner: roche_limit / 2,
+        outer: roche_limit,
+        rock: rest.sum(piece => piece.rock),
+        ice: rest.sum(piece => piece.ice),
+      }
+    }
+}
+
 fn Model.expect_same(self, system: System) {
   expect system.seeds_dropped == @seeds_dropped
   expect system.disk.rings == @rings
@@ -159,6 +247,10 @@ fn Model.expect_same(self, system: System) {
     expect (planet.rock, planet.ice, planet.gas) == (world.rock, world.ice, world.gas)
     expect planet.collisions == world.hits.map(hit => @log[hit])
   }
+
+  all_satellites = system.satellites()
+  expect all_satellites.size == @worlds.size
+  for at, satellites in all_satellites { @expect_same_satellites(at, satellites) }
 }
 
 fn expect_agreement(star: Star, disk: DustDisk, rules: Rules, orbits: [Orbit]) {
