@@ -1,7 +1,7 @@
 // A planetary system, which grows one seed at a time.
 import random { Rng }
 import ./disk { Band, Belt, DustDisk, Ring, are_belts_of, has_gained_nothing, touches }
-import ./limits { hold_of }
+import ./limits { hold_of, is_hold, is_roche_limit }
 import ./orbit { Eccentricity, Orbit }
 import ./planet { Body, Collision, Planet, merge }
 import ./satellites { Satellites, divide }
@@ -36,6 +36,7 @@ pub type System {
   claim every planet in @planets { planet.gas == 0 or planet.dust() > @rules.critical_mass }
   claim every planet in @planets { planet.has_its_gas(@rules.critical_mass, @disk.rings) }
   claim every planet in @planets { planet.dust() > 0 }
+  claim every planet in @planets { planet.ice <= planet.rock }
   claim are_all_apart(@planets, @rules.spacing, @star.mass)
   // The ends of the orbits don't meet in the whole units that a caller is given, either.
   claim every j, outer in @planets {
@@ -81,6 +82,26 @@ pub fn System.belts(self) -> List<Belt> {
 // Each planet's moons and ring, in the order of `planets`. They're worked out on each call from the
 // system as it stands, so a later seed can change them.
 pub fn System.satellites(self) -> List<Satellites> {
+  claim terminates
+  claim result.size == @planets.size
+  claim every at, planet in @planets {
+    is_roche_limit(result[at].roche_limit, planet.mass())
+      and is_hold(result[at].hold, @planets, at, @star.mass)
+  }
+
+  claim every at, planet in @planets {
+    result[at].adds_up_to(planet)
+      and result[at].leaves_enough(planet, @rules.critical_mass)
+      and result[at].is_well_placed()
+  }
+
+  // Nothing that circles one planet can meet another planet, or what circles that one.
+  claim every j, outer in @planets {
+    every i in 0..j {
+      @planets[i].orbit.farthest() + result[i].hold < outer.orbit.nearest() - result[j].hold
+    }
+  }
+
   List.filled_by(@planets.size, at => {
     divide(@planets[at], hold_of(@planets, at, @star.mass), @rules.critical_mass)
   })
@@ -121,6 +142,7 @@ pub fn System.drop_seed(edit self, orbit: Orbit) -> Landing {
     invariant every planet in @planets { planet.gas == 0 or planet.dust() > @rules.critical_mass }
     invariant every planet in @planets { planet.has_its_gas(@rules.critical_mass, @disk.rings) }
     invariant every planet in @planets { planet.dust() > 0 }
+    invariant body.ice <= body.rock and every planet in @planets { planet.ice <= planet.rock }
     invariant body.dust() > 0 or @disk.has_dust_at(body.orbit.radius)
     invariant are_all_apart(@planets, @rules.spacing, @star.mass)
     invariant every planet in @planets { has_no_dust_in(planet.orbit.band(), @disk.rings) }

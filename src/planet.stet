@@ -108,6 +108,7 @@ internal fn Planet.sweep(edit self, edit disk: DustDisk, critical_mass: Mass) {
   spec frost_line = (old @star).frost_line()
   claim @ice - old @ice
     == (dust_beyond(frost_line, old disk.rings) - dust_beyond(frost_line, disk.rings)) / 2
+  claim @ice - old @ice <= @rock - old @rock
 
   // It takes gas until it's full or there's none in reach, and takes no more.
   claim @has_its_gas(critical_mass, disk.rings)

@@ -1,8 +1,8 @@
 // Divides a planet's own matter among its globe, its moons and its ring.
-import ./limits { roche_limit_of }
+import ./limits { is_roche_limit, roche_limit_of }
 import ./planet { Planet }
 import ./star { orbital_years }
-import ./units { Distance, Mass }
+import ./units { Distance, Mass, max_distance }
 
 // A lighter piece stays in the globe.
 const min_piece = 100
@@ -47,7 +47,14 @@ data Piece { mass: Mass, seed: Int? }
 // The first piece that the planet can spare circles at the hold, and each later one at half the
 // previous distance.
 internal fn divide(planet: Planet, hold: Int, critical_mass: Mass) -> Satellites {
-  require planet.dust() > 0
+  require planet.dust() > 0, hold <= max_distance
+
+  // A piece's rock is rounded up, so a planet that was nearly all ice could run out of it.
+  proved require planet.ice <= planet.rock
+  proved require planet.gas == 0 or planet.dust() > critical_mass
+  claim result.hold == hold and is_roche_limit(result.roche_limit, planet.mass())
+  claim result.adds_up_to(planet) and result.leaves_enough(planet, critical_mass)
+  claim result.is_well_placed()
 
   roche_limit = roche_limit_of(planet.mass())
   var globe = Globe { rock: planet.rock, ice: planet.ice, gas: planet.gas }
@@ -56,6 +63,28 @@ internal fn divide(planet: Planet, hold: Int, critical_mass: Mass) -> Satellites
   var moons = List<Moon>(), distance = hold, taken = 0
   var ring = PlanetaryRing { inner: roche_limit / 2, outer: roche_limit, rock: 0, ice: 0 }
   for piece in pieces_of(planet) {
+    invariant globe.rock + moons.sum(moon => moon.rock) + ring.rock == planet.rock
+    invariant globe.ice + moons.sum(moon => moon.ice) + ring.ice == planet.ice
+    invariant globe.rock + globe.ice + taken == planet.dust() and globe.gas == planet.gas
+    invariant globe.rock <= planet.rock and globe.ice <= planet.ice
+    invariant 0 <= ring.rock <= planet.rock - globe.rock and 0 <= ring.ice <= planet.ice - globe.ice
+    invariant (planet.ice - globe.ice) * planet.dust() <= taken * planet.ice
+    invariant taken * 10 <= planet.dust()
+      and (planet.gas == 0 or planet.dust() - taken > critical_mass)
+    invariant ring.inner == roche_limit / 2 and ring.outer == roche_limit
+    invariant are_moons_between(moons, roche_limit, hold)
+    invariant 0 <= distance <= hold
+    invariant if moons.is_empty() {
+      distance == hold and ring.mass() == 0
+    } else {
+      distance == moons[0].distance / 2
+        or (distance <= roche_limit and moons[0].distance / 2 <= roche_limit)
+    }
+
+    invariant if ring.mass() > 0 {
+      not moons.is_empty() and moons[0].distance / 2 <= roche_limit
+    }
+
     if piece.mass < min_piece or not can_spare(planet, taken + piece.mass, critical_mass) {
       continue
     }
@@ -92,6 +121,8 @@ fn pieces_of(planet: Planet) -> List<Piece> {
   // These are dust too, and the gas only says how much.
   var mass = planet.gas / 10_000
   while mass >= min_piece {
+    decreases mass
+
     pieces.push(Piece { mass, seed: none })
     mass /= 2
   }
@@ -100,6 +131,39 @@ fn pieces_of(planet: Planet) -> List<Piece> {
 }
 
 // Whether the planet can give this much dust in all to its moons and ring.
-fn can_spare(planet: Planet, dust: Int, critical_mass: Mass) -> Bool {
+fn can_spare(planet: Planet, dust: Size, critical_mass: Mass) -> Bool {
   dust <= planet.dust() / 10 and (planet.gas == 0 or planet.dust() - dust > critical_mass)
+}
+
+pub spec fn Satellites.adds_up_to(self, planet: Planet) -> Bool {
+  @globe.rock + @moons.sum(moon => moon.rock) + (@ring?.rock else 0) == planet.rock
+    and @globe.ice + @moons.sum(moon => moon.ice) + (@ring?.ice else 0) == planet.ice
+    and @globe.gas == planet.gas
+}
+
+// The globe keeps nine tenths of the dust, and enough of it to hold any gas.
+pub spec fn Satellites.leaves_enough(self, planet: Planet, critical_mass: Int) -> Bool {
+  dust = @globe.rock + @globe.ice
+  dust * 10 >= planet.dust() * 9 and (@globe.gas == 0 or dust > critical_mass)
+}
+
+// There's a ring only if there's no room for another moon, and it's inside all of them.
+pub spec fn Satellites.is_well_placed(self) -> Bool {
+  are_moons_between(@moons, @roche_limit, @hold)
+    and if @ring is some(ring) {
+      ring.inner == @roche_limit / 2
+        and ring.outer == @roche_limit
+        and ring.mass() > 0
+        and not @moons.is_empty()
+        and @moons[0].distance / 2 <= @roche_limit
+    }
+}
+
+// The last is at the hold, each is at half the distance of the next, and no two share a distance.
+spec fn are_moons_between(moons: [Moon], roche_limit: Int, hold: Int) -> Bool {
+  every at, moon in moons {
+    roche_limit < moon.distance <= hold
+      and moon.distance == (if at + 1 < moons.size { moons[at + 1].distance / 2 } else { hold })
+      and every inner in 0..at { moons[inner].distance < moon.distance }
+  }
 }

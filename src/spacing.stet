@@ -1,7 +1,7 @@
 // The rules for how close two planets may be.
 import ./planet { Body }
 import ./star { StarMass }
-import ./units { Distance }
+import ./units { Distance, cube, cube_grows }
 
 // The Hill rule is worked out in steps of one over this, which is as fine as 128 bits allow.
 const hill_scale = 10_000_000
@@ -89,8 +89,6 @@ spec fn are_clearly_hill_spaced(count: Int, inner: Body, outer: Body, star_mass:
     >= cube(span * 10_000_000) * (inner.mass + outer.mass)
 }
 
-spec fn cube(n: Int) -> Int { n * n * n }
-
 proof fn rounding_down_is_safe(fraction: Int, gap: Int, span: Int, masses: Int, star_mass: Int) {
   require fraction >= 0, span > 0, star_mass > 0, fraction * span <= gap * hill_scale
   claim if cube(fraction) * 3 * star_mass >= masses * cube(hill_scale) {
@@ -113,9 +111,4 @@ proof fn rounding_down_loses_under_a_step(
   }
 
   cube_grows(gap * hill_scale - span, fraction * span)
-}
-
-proof fn cube_grows(small: Int, large: Int) {
-  require small <= large
-  claim cube(small) <= cube(large)
 }

@@ -18,3 +18,11 @@ pub type Distance = Int where 1 <= it <= max_distance
 
 pub fn in_earths(mass: Int) -> F64 { F64(mass) / F64(earth) }
 pub fn in_au(distance: Int) -> F64 { F64(distance) / F64(au) }
+
+// Claims compare cubes, so that they need no cube roots.
+pub spec fn cube(n: Int) -> Int { n * n * n }
+
+pub proof fn cube_grows(small: Int, large: Int) {
+  require small <= large
+  claim cube(small) <= cube(large)
+}
