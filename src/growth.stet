@@ -1,7 +1,7 @@
 // A planetary system, which grows one seed at a time.
 import random { Rng }
 import ./disk { Band, Belt, DustDisk, Ring, are_belts_of, has_gained_nothing, touches }
-import ./limits { hold_of, is_hold, is_roche_limit }
+import ./limits { hold_is_within_reach, hold_of, is_hold, is_roche_limit }
 import ./orbit { Eccentricity, Orbit }
 import ./planet { Body, Collision, Planet, merge }
 import ./satellites { Satellites, divide }
@@ -37,6 +37,7 @@ pub type System {
   claim every planet in @planets { planet.has_its_gas(@rules.critical_mass, @disk.rings) }
   claim every planet in @planets { planet.dust() > 0 }
   claim every planet in @planets { planet.ice <= planet.rock }
+  claim every planet in @planets { planet.star_mass() == @star.mass }
   claim are_all_apart(@planets, @rules.spacing, @star.mass)
   // The ends of the orbits don't meet in the whole units that a caller is given, either.
   claim every j, outer in @planets {
@@ -102,8 +103,18 @@ pub fn System.satellites(self) -> List<Satellites> {
     }
   }
 
+  // Nor can it meet a belt.
+  claim every at, planet in @planets {
+    every belt in @belts() {
+      belt.outer <= planet.orbit.nearest() - result[at].hold
+        or planet.orbit.farthest() + result[at].hold < belt.inner
+    }
+  }
+
   List.filled_by(@planets.size, at => {
-    divide(@planets[at], hold_of(@planets, at, @star.mass), @rules.critical_mass)
+    hold = hold_of(@planets, at, @star.mass)
+    proof hold_is_within_reach(hold, @planets, at, @star.mass)
+    divide(@planets[at], hold, @rules.critical_mass)
   })
 }
 
@@ -143,6 +154,8 @@ pub fn System.drop_seed(edit self, orbit: Orbit) -> Landing {
     invariant every planet in @planets { planet.has_its_gas(@rules.critical_mass, @disk.rings) }
     invariant every planet in @planets { planet.dust() > 0 }
     invariant body.ice <= body.rock and every planet in @planets { planet.ice <= planet.rock }
+    invariant body.star_mass() == @star.mass
+    invariant every planet in @planets { planet.star_mass() == @star.mass }
     invariant body.dust() > 0 or @disk.has_dust_at(body.orbit.radius)
     invariant are_all_apart(@planets, @rules.spacing, @star.mass)
     invariant every planet in @planets { has_no_dust_in(planet.orbit.band(), @disk.rings) }

@@ -67,6 +67,31 @@ fn cube_root(cubed: i128) -> Int {
   low
 }
 
+// A planet's moons stay where it has swept. If it's under a 25th of its star's mass, a third of its
+// Hill radius is under 7.99% of its orbit's. A heavier one reaches at least half way to the star.
+pub proof fn hold_is_within_reach(hold: Int, planets: [Planet], at: Int, star_mass: Int) {
+  require is_hold(hold, planets, at, star_mass), planets[at].star_mass() == star_mass
+
+  spec planet = planets[at]
+  claim planet.reach().inner <= planet.orbit.nearest() - hold
+  claim planet.orbit.farthest() + hold <= planet.reach().outer
+
+  prove 2 * hold < planet.orbit.nearest() <= planet.orbit.radius
+  if planet.mass() * 25 < star_mass {
+    light_hold_is_small(hold, planet.orbit.nearest(), planet.mass(), star_mass)
+  }
+}
+
+proof fn light_hold_is_small(hold: Int, nearest: Int, mass: Int, star_mass: Int) {
+  require nearest > 0, 0 <= mass * 25 < star_mass
+  require is_within_hill_third(hold, nearest, mass, star_mass)
+  claim hold * 10_000 < nearest * 799
+
+  prove cube(hold) * 81 * 25 <= cube(nearest)
+
+  if hold * 10_000 >= nearest * 799 { cube_grows(nearest * 799, hold * 10_000) }
+}
+
 // It's the first whole number that's at least 200 times the cube root of the mass in Earths.
 pub spec fn is_roche_limit(limit: Int, mass: Int) -> Bool {
   cube(limit - 1) * 1_000_000 < cube(200) * mass <= cube(limit) * 1_000_000

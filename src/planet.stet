@@ -2,7 +2,7 @@
 import ./disk { Band, DustDisk, Ring, dust_beyond, has_gained_nothing, has_no_gas_in, touches }
 import ./orbit { Orbit }
 import ./star { Star, StarMass }
-import ./units { Mass, earth, max_distance, max_mass }
+import ./units { Distance, Mass, earth, max_distance, max_mass }
 
 // Dust has slightly eccentric orbits of its own, so even a seed with no mass meets the dust that's
 // within this fraction of its distance.
@@ -72,17 +72,43 @@ pub fn Planet.kind(self) -> Kind {
 
 internal fn Planet.reach(self) -> Band { reach_of(@orbit, @mass(), @star.mass) }
 
-// The distances from which a body gathers. As in Dole's model, its pull extends its orbit by the
-// fourth root of its share of the star's mass.
+// The mass of the star that the planet was grown around.
+pub spec fn Planet.star_mass(self) -> Int { @star.mass }
+
+// The distances from which a body gathers.
 fn reach_of(orbit: Orbit, mass: Mass, star_mass: StarMass) -> Band {
   claim result.inner <= orbit.band().inner and orbit.band().outer <= result.outer
 
-  pull = (F64(mass) / F64(star_mass)).sqrt().sqrt()
-
-  // No ring lies farther away than max_distance.
-  margin = (F64(orbit.radius) * (dust_wander + pull)).to_int_clamped(0, max_distance)
+  margin = margin_of(orbit.radius, mass, star_mass)
   band = orbit.band()
   Band { inner: band.inner - margin, outer: band.outer + margin }
+}
+
+// How far a body reaches past each end of its orbit. As in Dole's model, its pull is the fourth
+// root of its share of the star's mass.
+fn margin_of(radius: Distance, mass: Mass, star_mass: StarMass) -> Int {
+  claim 0 <= result <= max_distance
+
+  // These are what keep its moons away from the dust that's left.
+  claim (result + 1) * 10_000 > radius * 799
+  claim if mass * 25 >= star_mass { (result + 1) * 2 > radius }
+
+  share = F64(mass) / F64(star_mass)
+  prove 0.0 <= share <= 2e15
+  prove if mass * 25 >= star_mass { F64(mass) * 25.5 >= F64(star_mass) }
+  prove if mass * 25 >= star_mass { share >= 0.039 }
+  pull = share.sqrt().sqrt()
+  prove 0.0 <= pull <= 1e4
+  prove if mass * 25 >= star_mass { pull >= 0.44 }
+  margin = F64(radius) * (dust_wander + pull)
+  prove 0.0 <= margin <= 1e17
+  prove margin >= F64(radius) * 0.07995
+  prove if mass * 25 >= star_mass { margin >= F64(radius) * 0.51 }
+
+  // No ring lies farther away than max_distance.
+  whole = margin.to_int_clamped(0, max_distance)
+  prove whole == max_distance or F64(whole + 1) > margin
+  whole
 }
 
 // The planet reaches the ring, or did when it was lighter. That a reach never shrinks is only
