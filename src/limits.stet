@@ -76,7 +76,6 @@ pub proof fn hold_is_within_reach(hold: Int, planets: [Planet], at: Int, star_ma
   claim planet.reach().inner <= planet.orbit.nearest() - hold
   claim planet.orbit.farthest() + hold <= planet.reach().outer
 
-  prove 2 * hold < planet.orbit.nearest() <= planet.orbit.radius
   if planet.mass() * 25 < star_mass {
     light_hold_is_small(hold, planet.orbit.nearest(), planet.mass(), star_mass)
   }
@@ -88,8 +87,6 @@ proof fn light_hold_is_small(hold: Int, nearest: Int, mass: Int, star_mass: Int)
   claim hold * 10_000 < nearest * 799
 
   prove cube(hold) * 81 * 25 <= cube(nearest)
-
-  if hold * 10_000 >= nearest * 799 { cube_grows(nearest * 799, hold * 10_000) }
 }
 
 // It's the first whole number that's at least 200 times the cube root of the mass in Earths.

@@ -155,6 +155,8 @@ internal fn Planet.sweep(edit self, edit disk: DustDisk, critical_mass: Mass) {
     invariant @dust() + disk.dust == (old self).dust() + old disk.dust
       and disk.dust <= old disk.dust
     invariant @gas + disk.gas == old @gas + old disk.gas and disk.gas <= old disk.gas
+
+    // Its dust only grows, so gas that fitted on one pass still fits on the next.
     invariant @gas == old @gas or @gas <= gas_capacity(@dust(), critical_mass)
     invariant has_gained_nothing(old disk.rings, disk.rings)
 

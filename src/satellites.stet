@@ -63,26 +63,20 @@ internal fn divide(planet: Planet, hold: Int, critical_mass: Mass) -> Satellites
   var moons = List<Moon>(), distance = hold, taken = 0
   var ring = PlanetaryRing { inner: roche_limit / 2, outer: roche_limit, rock: 0, ice: 0 }
   for piece in pieces_of(planet) {
+    // What leaves the globe is in a moon or the ring.
     invariant globe.rock + moons.sum(moon => moon.rock) + ring.rock == planet.rock
     invariant globe.ice + moons.sum(moon => moon.ice) + ring.ice == planet.ice
-    invariant globe.rock + globe.ice + taken == planet.dust() and globe.gas == planet.gas
-    invariant globe.rock <= planet.rock and globe.ice <= planet.ice
-    invariant 0 <= ring.rock <= planet.rock - globe.rock and 0 <= ring.ice <= planet.ice - globe.ice
-    invariant (planet.ice - globe.ice) * planet.dust() <= taken * planet.ice
-    invariant taken * 10 <= planet.dust()
-      and (planet.gas == 0 or planet.dust() - taken > critical_mass)
-    invariant ring.inner == roche_limit / 2 and ring.outer == roche_limit
-    invariant are_moons_between(moons, roche_limit, hold)
-    invariant 0 <= distance <= hold
-    invariant if moons.is_empty() {
-      distance == hold and ring.mass() == 0
-    } else {
-      distance == moons[0].distance / 2
-        or (distance <= roche_limit and moons[0].distance / 2 <= roche_limit)
-    }
+    invariant globe.rock + globe.ice + taken == planet.dust()
 
-    invariant if ring.mass() > 0 {
-      not moons.is_empty() and moons[0].distance / 2 <= roche_limit
+    // The pieces never take more than their share of the ice, so the globe can't run out.
+    invariant (planet.ice - globe.ice) * planet.dust() <= taken * planet.ice
+    invariant taken == 0 or can_spare(planet, taken, critical_mass)
+
+    // The distance is the next moon's, until there's no room for another.
+    invariant are_moons_between(moons, roche_limit, hold)
+    invariant 0 <= distance <= next_place(moons, hold)
+    invariant if next_place(moons, hold) > roche_limit {
+      distance == next_place(moons, hold) and ring.mass() == 0
     }
 
     if piece.mass < min_piece or not can_spare(planet, taken + piece.mass, critical_mass) {
@@ -166,4 +160,8 @@ spec fn are_moons_between(moons: [Moon], roche_limit: Int, hold: Int) -> Bool {
       and moon.distance == (if at + 1 < moons.size { moons[at + 1].distance / 2 } else { hold })
       and every inner in 0..at { moons[inner].distance < moon.distance }
   }
+}
+
+spec fn next_place(moons: [Moon], hold: Int) -> Int {
+  if moons.is_empty() { hold } else { moons[0].distance / 2 }
 }
