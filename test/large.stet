@@ -1,6 +1,6 @@
 // Grows a galaxy's worth of ordinary systems, and one from the widest and heaviest disk there can
-// be.
-import accrete { Profile, Rules, Star, au, earth }
+// be. Then it asks for their moons.
+import accrete { Profile, Rules, Star, System, au, earth }
 import random
 
 fn main() {
@@ -16,6 +16,12 @@ fn main() {
 
   Console.print("20,000 systems have {planets} planets, and took {Clock.monotonic() - started}")
   if planets < 20_000 { panic("too few planets") }
+
+  moons_started = Clock.monotonic()
+  var moons = 0
+  for _ in 0..20_000 { moons += count_moons(accrete.grow(star, typical, edit rng)) }
+  Console.print("20,000 more have {moons} moons, and took {Clock.monotonic() - moons_started}")
+  if moons < 20_000 { panic("too few moons") }
 
   for dust in [earth, 500_000_000 * earth] {
     begun = Clock.monotonic()
@@ -37,5 +43,19 @@ fn main() {
     total = system.planets.sum(planet => planet.mass())
       + system.disk.rings.sum(ring => ring.dust + ring.gas)
     if total != 2 * dust or system.planets.is_empty() { panic("the mass wasn't swept up exactly") }
+
+    asked = Clock.monotonic()
+    Console.print("They have {count_moons(system)} moons, found in {Clock.monotonic() - asked}")
   }
+}
+
+// It also checks that each planet's parts add up.
+fn count_moons(system: System) -> Int {
+  satellites = system.satellites()
+  for at, each in satellites {
+    total = each.globe.mass() + each.moons.sum(moon => moon.mass()) + (each.ring?.mass() else 0)
+    if total != system.planets[at].mass() { panic("a planet wasn't divided exactly") }
+  }
+
+  satellites.sum(each => each.moons.size)
 }
