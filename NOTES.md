@@ -5,6 +5,8 @@
   a gap is measured here from one orbit's `farthest()` to the next one's `nearest()`. In those units
   two planets' moons never meet. But both ends are rounded inward, so a game that draws the exact
   ellipses can see the paths of two neighbors' outermost moons overlap by less than one unit.
+  That's in about 1 in 1,700 default Sun systems, such as that of `random.new(118)`. The cure is to
+  take a unit off those holds, which would no longer be the greatest that the ticket's rule allows.
 
 ## Rules that must always hold
 1. No mass appears or vanishes. After every seed, the planets and the remaining rings add up to the

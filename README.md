@@ -2,9 +2,9 @@
 A Stet package that grows fictional planetary systems. You give it a star, a disk of dust and gas,
 and random numbers. It drops seeds into orbits, lets each one sweep up the rings within its widening
 reach, and merges the bodies that crowd each other. You get planets with masses, years and rough
-kinds, the belts that are left, and the collisions that built each world. It follows the outline of
-Dole's 1970 model, and is tuned for games, not for science. A system takes about 30 microseconds,
-and making its disk about 60.
+kinds, their moons and rings, the belts that are left, and the collisions that built each world. It
+follows the outline of Dole's 1970 model, and is tuned for games, not for science. A system takes
+about 30 microseconds, and making its disk about 60.
 
 ## Getting started
 Add it with `stet add DIR games/accrete`, where DIR is this folder.
@@ -36,15 +36,16 @@ impossible in any other way.
 
 There are two demos:
 
-    stet run demo/main.stet -- 7                 # one system as a table, with a world's history
+    stet run demo/main.stet -- 7                 # one system as a table, with a history and moons
     stet run demo/main.stet -- 2 0.09 0.00055    # the same for a red dwarf
-    stet run demo/chart.stet > chart.svg         # a picture of sixteen systems
+    stet run demo/chart.stet > chart.svg         # a picture of sixteen systems, with moons and rings
 
 ## What you get
 | From a `System` | |
 |-|-|
 | `planets` | The planets, from the star outward |
 | `belts()` | The runs of rings that still have dust, each with `inner`, `outer` and `dust` |
+| `satellites()` | Each planet's moons and ring, in the order of `planets` |
 | `disk` | The remaining `rings`, with their total `dust` and `gas` |
 | `starting_mass` | What the disk weighed at first |
 
@@ -56,7 +57,55 @@ There are two demos:
 | `kind()` | `dwarf`, `rocky`, `icy`, `gas_dwarf`, `ice_giant` or `gas_giant` |
 | `temperature()`, `climate()` | Kelvins without air, and `hot`, `temperate` or `cold` |
 | `seed` | The number of the seed that it grew from, which no other planet in the system has |
-| `collisions` | Oldest first. Each has the `survivor` and the `absorbed` body as they were just before |
+| `collisions` | Oldest first. Each has the `survivor` and the `absorbed` body as they were just before, with its `seed`, `orbit`, `mass` and `dust` |
+
+## Moons and rings
+Ask for them after any seed. They use no random numbers, and take no time unless you ask. They're
+worked out on each call from the system as it stands, so a later seed can change them.
+
+```stet
+import games/accrete { Profile, Star, in_au, in_earths }
+import random
+
+fn main() {
+  star = Star(1.0, 1.0)
+  var rng = random.new(7)
+  system = accrete.grow(star, Profile.typical(star).spread(star), edit rng)
+
+  for at, satellites in system.satellites() {
+    planet = system.planets[at]
+    Console.print("{planet.kind().name} at {in_au(planet.orbit.radius).to_fixed(2)} AU")
+    if satellites.ring is some(ring) {
+      Console.print("  a ring of {in_earths(ring.mass())} Earths")
+    }
+
+    for moon in satellites.moons {
+      Console.print("  a moon of {in_earths(moon.mass())} Earths, every {moon.month.round()} days")
+    }
+  }
+}
+```
+
+| From a planet's `Satellites` | |
+|-|-|
+| `moons` | From the planet outward. Each has its `distance` from the planet, `rock`, `ice`, `mass()`, its `month` in days, and the absorbed `seed` that made it, or none |
+| `ring` | A `PlanetaryRing` with `inner`, `outer`, `rock`, `ice` and `mass()`, or none |
+| `globe` | The rest of the planet, with `rock`, `ice`, `gas` and `mass()` |
+| `roche_limit` | 200 units times the cube root of the planet's mass in Earths, rounded up |
+| `hold` | The greatest distance that's at most a third of the Hill radius, and less than half the gap on either side |
+
+The Hill radius is measured at the orbit's `nearest()`. A gap runs from one planet's `farthest()` to
+the next one's `nearest()`, and the first starts at the star. If the hold isn't beyond the Roche
+limit, the planet is all globe. Otherwise it's divided as follows, though its own `mass()`, `rock`,
+`ice` and `gas` still mean the whole.
+1. It offers a twentieth of the dust of each body that its own seed absorbed, oldest first. Then it
+   offers dust that weighs a ten-thousandth of its gas, half that, and so on.
+2. A piece is skipped if it's under 100 units, if it would bring those taken over a tenth of the
+   planet's dust, or if it would leave a globe with gas at or below the critical mass. Each piece has
+   the planet's share of ice, rounded down.
+3. The first piece taken circles at the hold, and each later one at half the previous distance.
+   Those beyond the Roche limit are moons. The others make one ring, from half that limit to the
+   limit.
 
 ## Making it your own
 ```stet
@@ -90,6 +139,10 @@ fn main() {
 | `seeds` | 80 | How many seeds `grow` drops. Fewer leave more belts |
 | `max_eccentricity` | 350 | The most eccentric that a random seed can be, in thousandths |
 
+A list of rings is trusted, so don't take one from someone hostile. A sweep looks at every ring in
+reach on each pass. If rings are laid out to be reached one at a time, the time goes with the square
+of their number: about a second for 40,000, and most of a minute for 160,000.
+
 ## How a seed grows
 1. A seed has no mass. If it lands where there's no dust, nothing comes of it.
 2. It reaches past both ends of its orbit by its radius times `0.08 + (its mass / the star's)^¼`,
@@ -114,8 +167,8 @@ These hold for every star, disk and set of rules, after every seed:
 - Two bodies are merged only if they break that rule. Under the Hill rule that includes a pair that
   would break it if a Hill radius were wider by a ten-millionth of their mean distance from the star.
 - A sweep changes only rings that the body reaches, or would reach if it were lighter. No dust is
-  left within any planet's reach, which takes in its whole orbit. How much farther it goes is only
-  tested.
+  left within any planet's reach, which takes in its whole orbit. Exactly how much farther it goes
+  is only tested.
 - The belts cover exactly the distances that still have dust, each holds the dust of its rings, and
   no two touch. No planet's orbit passes through one.
 - A seed takes root exactly when it lands on dust. If it doesn't, no ring or planet changes.
@@ -124,6 +177,17 @@ These hold for every star, disk and set of rules, after every seed:
 - A random seed lands inside a ring, and keeps to `max_eccentricity`, as do all of `grow`'s planets.
 - `grow` drops as many seeds as the rules say, or none if the disk has no rings. It always comes to
   an end, and can't read a clock or anything else but its arguments.
+
+And of moons and rings:
+- The Roche limit and the hold are exactly as described above.
+- Globe, moons and ring add up exactly to the planet's rock, ice and gas. The globe keeps at least
+  nine tenths of the dust, and has gas only if its own dust is above the critical mass.
+- Every moon is beyond the Roche limit and within the hold. The outermost is at the hold, and each
+  other one at half the next one's distance. A ring runs from half the Roche limit to the limit, so
+  no moon meets it or another of the planet's moons.
+- Each orbit, from `nearest()` to `farthest()` and widened on both sides by its planet's hold,
+  touches no other such orbit and no belt. So no moon meets another planet, its moons or ring, or a
+  belt. That's in whole units, and NOTES.md has a question about fractions of one.
 
 And of making a disk:
 - `DustDisk` accepts a list of rings exactly when they're in order, have width and aren't too heavy.
@@ -144,6 +208,9 @@ and a wrong one would panic. The package has no other panic.
   crowding planet a body merges with first, where it ends up, and the rest of what each collision
   records. These are compared with a plain model after every seed, under all three spacing rules,
   for placed seeds and for random ones.
+- Which pieces a planet offers and takes, and so how many moons it has and whether it has a ring.
+  Also each piece's rock and ice, and each moon's seed and month. These are compared with the same
+  model after every seed.
 - That a reach never shrinks as the body grows.
 - How likely each ring, radius and eccentricity is, and which random numbers are drawn for them.
 - Where a profile's rings meet, how it shares its mass among them, and a typical disk's numbers.
