@@ -38,7 +38,7 @@ There are two demos:
 
     stet run demo/main.stet -- 7                 # one system as a table, with a history and moons
     stet run demo/main.stet -- 2 0.09 0.00055    # the same for a red dwarf
-    stet run demo/chart.stet > chart.svg         # a picture of sixteen systems, with moons and rings
+    stet run demo/chart.stet > chart.svg         # a picture of sixteen systems and their moons
 
 ## What you get
 | From a `System` | |
@@ -101,8 +101,8 @@ limit, the planet is all globe. Otherwise it's divided as follows, though its ow
 1. It offers a twentieth of the dust of each body that its own seed absorbed, oldest first. Then it
    offers dust that weighs a ten-thousandth of its gas, half that, and so on.
 2. A piece is skipped if it's under 100 units, if it would bring those taken over a tenth of the
-   planet's dust, or if it would leave a globe with gas at or below the critical mass. Each piece has
-   the planet's share of ice, rounded down.
+   planet's dust, or if it would leave a globe with gas at or below the critical mass. Each piece
+   has the planet's share of ice, rounded down.
 3. The first piece taken circles at the hold, and each later one at half the previous distance.
    Those beyond the Roche limit are moons. The others make one ring, from half that limit to the
    limit.
