@@ -1,12 +1,12 @@
 # Notes
 
 ## Open questions
-- Should a hold leave a unit to spare for rounding? The ticket says that numbers are whole units, so
-  a gap is measured here from one orbit's `farthest()` to the next one's `nearest()`. In those units
-  two planets' moons never meet. But both ends are rounded inward, so a game that draws the exact
-  ellipses can see the paths of two neighbors' outermost moons overlap by less than one unit.
-  That's in about 1 in 1,700 default Sun systems, such as that of `random.new(118)`. The cure is to
-  take a unit off those holds, which would no longer be the greatest that the ticket's rule allows.
+- What should happen when two anchored planets crowd each other? The ticket says that each keeps its
+  place for good, but rule 3 says that both can't stay, and SPEC.md promises that too. Here rule 3
+  wins. They merge, the heavier survives (or the older, if they weigh the same), and it stays on its
+  own orbit. So one player's home world can absorb another's. Refusing the second seed wouldn't be
+  enough: under the Hill rule, two that had room at first can outgrow it many seeds later. Letting
+  the older always survive would be a small change, but keeping both means giving up rule 3.
 
 ## Rules that must always hold
 1. No mass appears or vanishes. After every seed, the planets and the remaining rings add up to the
@@ -19,9 +19,12 @@
 7. The same star, disk, rules and random numbers always grow the same system.
 8. A planet's globe, moons and ring add up exactly to its rock, ice and gas. Only a globe whose dust
    is above the critical mass has gas.
-9. Every moon is beyond its planet's Roche limit and within its hold. It can never meet another
-   moon, a planetary ring, another planet or a belt.
+9. Every moon is beyond its planet's Roche limit and within its hold. In whole units, it can never
+   meet another moon, a planetary ring, another planet or a belt.
 10. Moons change no planet, belt or collision, and cost no time in a game that never asks for them.
+11. No ordinary body ever moves or absorbs an anchored planet. It keeps its seed's number, radius
+    and eccentricity, unless it and another anchored planet break rule 3.
+12. Anchors change nothing, and cost no time, in a system that has no anchored seed.
 
 ## Other rules that a user would notice
 - The critical mass is one number at every distance, and it's compared with a body's dust alone.
@@ -33,8 +36,11 @@
   anywhere across it. Its eccentricity is the lesser of two even draws up to `max_eccentricity`.
 - Seeds are numbered from 0, and those that come to nothing use up a number too. A disk with no
   rings has nowhere for a random seed to land, so none is dropped or counted.
-- In a merger the heavier body keeps its seed number, or the older one if they weigh the same. If
-  two crowding planets are equally near, the inner one is merged first.
+- Any placed seed can be anchored, and a random one never is. An anchored seed that lands where
+  there's no dust comes to nothing, and doesn't anchor a planet that's already there.
+- In a merger an anchored body survives an ordinary one, gains all that it had, and sweeps again
+  from its own orbit. Between two of a kind the heavier keeps its seed number, or the older one if
+  they weigh the same. If two crowding planets are equally near, the inner one is merged first.
 - A body that can't hold all the gas in reach takes the innermost first. Gas that's left stays in
   the rings, and isn't part of any belt.
 - An orbit's `nearest()` is rounded up to a whole unit, and its `farthest()` is rounded down.
