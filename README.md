@@ -95,9 +95,11 @@ fn main() {
 | `hold` | The greatest distance that's at most a third of the Hill radius, and less than half the gap on either side |
 
 The Hill radius is measured at the orbit's `nearest()`. A gap runs from one planet's `farthest()` to
-the next one's `nearest()`, and the first starts at the star. If the hold isn't beyond the Roche
-limit, the planet is all globe. Otherwise it's divided as follows, though its own `mass()`, `rock`,
-`ice` and `gas` still mean the whole.
+the next one's `nearest()`, and the first starts at the star. Gaps are measured in whole units, so
+if you draw the exact ellipses, the paths of two neighbors' moons can overlap by less than one unit.
+
+If the hold isn't beyond the Roche limit, the planet is all globe. Otherwise it's divided as
+follows, though its own `mass()`, `rock`, `ice` and `gas` still mean the whole.
 1. It offers a twentieth of the dust of each body that its own seed absorbed, oldest first. Then it
    offers dust that weighs a ten-thousandth of its gas, half that, and so on.
 2. A piece is skipped if it's under 100 units, if it would bring those taken over a tenth of the
@@ -187,7 +189,7 @@ And of moons and rings:
   no moon meets it or another of the planet's moons.
 - Each orbit, from `nearest()` to `farthest()` and widened on both sides by its planet's hold,
   touches no other such orbit and no belt. So no moon meets another planet, its moons or ring, or a
-  belt. That's in whole units, and NOTES.md has a question about fractions of one.
+  belt. That's in whole units, and the exact paths of neighbors' moons can overlap by less than one.
 
 And of making a disk:
 - `DustDisk` accepts a list of rings exactly when they're in order, have width and aren't too heavy.
