@@ -120,7 +120,10 @@ pub fn System.satellites(self) -> List<Satellites> {
 
 // Drops a seed into an orbit. If it takes root, it sweeps the disk, merges with the nearest planet
 // that crowds it, and does both again from its new orbit until it has room.
-pub fn System.drop_seed(edit self, orbit: Orbit) -> Landing {
+//
+// An anchored seed's planet keeps its number and its orbit through every merger with an ordinary
+// body. But two anchored planets that crowd each other still merge, and only one of them is left.
+pub fn System.drop_seed(edit self, orbit: Orbit, is_anchored: Bool = false) -> Landing {
   claim terminates
   claim @starting_mass == old @starting_mass and @rules == old @rules
   claim identical(@star, old @star)
@@ -146,7 +149,7 @@ pub fn System.drop_seed(edit self, orbit: Orbit) -> Landing {
   @seeds_dropped += 1
   if not @disk.has_dust_at(orbit.radius) { return :no_dust }
 
-  var body = Planet.from_seed(@star, seed, orbit)
+  var body = Planet.from_seed(@star, seed, orbit, is_anchored)
   loop {
     invariant @planets.sum(planet => planet.mass()) + body.mass() + @disk.mass() == @starting_mass
     invariant body.gas == 0 or body.dust() > @rules.critical_mass
@@ -193,7 +196,7 @@ pub fn System.drop_seed(edit self, orbit: Orbit) -> Landing {
 pub fn System.drop_random_seed(edit self, edit rng: Rng) -> Landing {
   claim @seeds_dropped == old @seeds_dropped + Int(not @disk.rings.is_empty())
   claim if not @disk.rings.is_empty() { System.drop_seed called }
-  claim before System.drop_seed(system, orbit) {
+  claim before System.drop_seed(system, orbit, _) {
     orbit.eccentricity <= system.rules.max_eccentricity
       and any ring in system.disk.rings { ring.inner <= orbit.radius < ring.outer }
   }

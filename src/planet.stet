@@ -14,7 +14,7 @@ pub type Kind = dwarf | rocky | icy | gas_dwarf | ice_giant | gas_giant
 pub type Climate = hot | temperate | cold
 
 // A planet as it was at one moment. Its dust is the part of its mass that wasn't gas.
-pub data Body { seed: Int, orbit: Orbit, mass: Mass, dust: Mass }
+pub data Body { seed: Int, orbit: Orbit, mass: Mass, dust: Mass, is_anchored: Bool = false }
 
 // Two bodies just before they merged. `during_seed` is the seed whose drop led to it, and the
 // merged body kept the survivor's seed number.
@@ -25,6 +25,8 @@ pub type Planet {
   // Which seed this grew from, counting from 0 in the order that they were dropped.
   pub readonly seed: Int,
   pub readonly orbit: Orbit,
+  // An anchored planet never leaves its seed's orbit, and only another anchored one can absorb it.
+  pub readonly is_anchored: Bool = false,
   pub readonly rock: Mass = 0,
   pub readonly ice: Mass = 0,
   pub readonly gas: Mass = 0,
@@ -34,8 +36,13 @@ pub type Planet {
   claim @rock + @ice + @gas <= max_mass
 
 // A seed has no mass of its own, so all that a planet has came from the disk.
-internal fn Planet.from_seed(star: Star, seed: Int, orbit: Orbit) -> Planet {
-  Planet { star, seed, orbit }
+internal fn Planet.from_seed(
+  star: Star,
+  seed: Int,
+  orbit: Orbit,
+  is_anchored: Bool = false,
+) -> Planet {
+  Planet { star, seed, orbit, is_anchored }
 }
 
 pub fn Planet.dust(self) -> Mass { @rock + @ice }
@@ -43,9 +50,9 @@ pub fn Planet.mass(self) -> Mass { @rock + @ice + @gas }
 
 internal fn Planet.body(self) -> Body {
   claim result.seed == @seed and result.orbit == @orbit and result.mass == @rock + @ice + @gas
-  claim result.dust == @rock + @ice
+  claim result.dust == @rock + @ice and result.is_anchored == @is_anchored
 
-  Body { seed: @seed, orbit: @orbit, mass: @mass(), dust: @dust() }
+  Body { seed: @seed, orbit: @orbit, mass: @mass(), dust: @dust(), is_anchored: @is_anchored }
 }
 
 // The length of its year, in Earth years.
@@ -213,7 +220,8 @@ pub spec fn Planet.times_named(self, seed: Int) -> Int {
   Int(@seed == seed) + @collisions.count(collision => collision.absorbed.seed == seed)
 }
 
-// Joins two planets. The heavier one survives, or the older one if they weigh the same.
+// Joins two planets. An anchored one survives an ordinary one, and stays on its orbit. Between two
+// of a kind the heavier survives, or the older if they weigh the same.
 internal fn merge(take a: Planet, take b: Planet, during_seed: Int) -> Planet {
   proved require 0 < a.mass() + b.mass() <= max_mass
   claim result.rock == old a.rock + old b.rock and result.ice == old a.ice + old b.ice
@@ -230,13 +238,21 @@ internal fn merge(take a: Planet, take b: Planet, during_seed: Int) -> Planet {
   claim latest.during_seed == during_seed and latest.survivor.seed == result.seed
   claim (latest.survivor, latest.absorbed) == ((old a).body(), (old b).body())
     or (latest.survivor, latest.absorbed) == ((old b).body(), (old a).body())
-  claim latest.survivor.mass >= latest.absorbed.mass
+  claim if latest.survivor.is_anchored == latest.absorbed.is_anchored {
+    latest.survivor.mass >= latest.absorbed.mass
+  }
+
   claim is_permutation(
     result.collisions[..result.collisions.size - 1],
     old a.collisions + old b.collisions,
   )
 
-  a_survives = a.mass() > b.mass() or (a.mass() == b.mass() and a.seed < b.seed)
+  a_survives = if a.is_anchored != b.is_anchored {
+    a.is_anchored
+  } else {
+    a.mass() > b.mass() or (a.mass() == b.mass() and a.seed < b.seed)
+  }
+
   (survivor, absorbed) = if a_survives { (a.body(), b.body()) } else { (b.body(), a.body()) }
 
   var collisions = a.collisions + b.collisions
@@ -245,7 +261,12 @@ internal fn merge(take a: Planet, take b: Planet, during_seed: Int) -> Planet {
   Planet {
     star: a.star,
     seed: survivor.seed,
-    orbit: a.orbit.merged(a.mass(), b.orbit, b.mass()),
+    orbit: if survivor.is_anchored {
+      survivor.orbit
+    } else {
+      a.orbit.merged(a.mass(), b.orbit, b.mass())
+    },
+    is_anchored: survivor.is_anchored,
     rock: a.rock + b.rock,
     ice: a.ice + b.ice,
     gas: a.gas + b.gas,

@@ -1,0 +1,164 @@
+// Worked examples of anchored home worlds, as a game sees them.
+import accrete {
+  Belt, Body, Collision, Distance, DustDisk, Eccentricity, Mass, Orbit, Planet, Ring, Rules,
+  Spacing, Star, System, au, earth,
+}
+
+// A ring that's a tenth of an AU wide.
+fn ring_at(middle: Distance, dust: Mass, gas: Mass = 0) -> Ring {
+  Ring { inner: middle - au / 20, outer: middle + au / 20, dust, gas }
+}
+
+fn sun_with(rings: [Ring], spacing: Spacing = :percent(50)) -> System {
+  System(Star(1.0, 1.0), DustDisk(rings), Rules { spacing })
+}
+
+fn place(edit system: System, radius: Distance, eccentricity: Eccentricity = 0) {
+  expect system.drop_seed(Orbit { radius, eccentricity }) == :took_root
+}
+
+fn anchor(edit system: System, radius: Distance, eccentricity: Eccentricity = 0) {
+  expect system.drop_seed(Orbit { radius, eccentricity }, is_anchored: true) == :took_root
+}
+
+fn only_planet(system: System) -> Planet {
+  expect system.planets.size == 1
+  system.planets[0]
+}
+
+// Each planet's seed, radius, eccentricity and mass, and whether it's anchored.
+fn outline(system: System) -> List<(Int, Int, Int, Int, Bool)> {
+  system.planets.map(each => {
+    (each.seed, each.orbit.radius, each.orbit.eccentricity, each.mass(), each.is_anchored)
+  })
+}
+
+const home_rings: List<Ring> = [ring_at(au, earth), ring_at(1_200_000, earth / 5)]
+const heavy_neighbor_rings: List<Ring> = [ring_at(au, earth), ring_at(1_200_000, 3 * earth)]
+
+test "a merger moves an ordinary planet, but not an anchored one" {
+  var anchored = sun_with(home_rings), ordinary = sun_with(home_rings)
+  anchor(edit anchored, au)
+  place(edit anchored, 1_200_000, eccentricity: 100)
+  expect outline(anchored) == [(0, au, 0, 1_200_000, true)]
+
+  place(edit ordinary, au)
+  place(edit ordinary, 1_200_000, eccentricity: 100)
+  expect outline(ordinary) == [(0, 1_033_333, 16, 1_200_000, false)]
+}
+
+test "an anchored planet survives a heavier body, and makes a moon from it" {
+  var system = sun_with(heavy_neighbor_rings)
+  anchor(edit system, au)
+  place(edit system, 1_200_000)
+  expect outline(system) == [(0, au, 0, 4 * earth, true)]
+
+  survivor = Body {
+    seed: 0,
+    orbit: Orbit { radius: au },
+    mass: earth,
+    dust: earth,
+    is_anchored: true,
+  }
+
+  absorbed = Body { seed: 1, orbit: Orbit { radius: 1_200_000 }, mass: 3 * earth, dust: 3 * earth }
+  expect only_planet(system).collisions == [Collision { during_seed: 1, survivor, absorbed }]
+  expect system.satellites()[0].moons.map(moon => (moon.seed, moon.distance, moon.rock, moon.ice))
+    == [(1, 5293, 150_000, 0)]
+}
+
+test "after a merger, an anchored planet sweeps again from its own orbit" {
+  belt = Belt { inner: 870_000, outer: 872_000, dust: earth / 10 }
+  var rings = copy heavy_neighbor_rings
+  rings.insert(0, Ring { inner: belt.inner, outer: belt.outer, dust: belt.dust, gas: 0 })
+
+  var anchored = sun_with(rings), ordinary = sun_with(rings)
+  anchor(edit anchored, au)
+  expect anchored.belts().has(belt)
+  place(edit anchored, 1_200_000)
+  expect outline(anchored) == [(0, au, 0, 4_100_000, true)] and anchored.belts().is_empty()
+
+  place(edit ordinary, au)
+  place(edit ordinary, 1_200_000)
+  expect outline(ordinary) == [(1, 1_150_000, 0, 4 * earth, false)] and ordinary.belts() == [belt]
+}
+
+test "an anchored seed survives an older and heavier planet" {
+  var system = sun_with([ring_at(au, earth / 5), ring_at(1_300_000, 3 * earth)])
+  place(edit system, 1_300_000)
+  anchor(edit system, au, eccentricity: 20)
+  expect outline(system) == [(1, au, 20, 3_200_000, true)]
+}
+
+test "an anchored seed that finds no dust uses up a number, and anchors nothing" {
+  var system = sun_with(home_rings)
+  place(edit system, au)
+  expect system.drop_seed(Orbit { radius: au }, is_anchored: true) == :no_dust
+  place(edit system, 1_200_000)
+  expect outline(system) == [(0, 1_033_333, 0, 1_200_000, false)]
+  expect only_planet(system).collisions.map(each => each.absorbed.seed) == [2]
+}
+
+test "several planets can be anchored" {
+  var system = sun_with(
+    home_rings + [
+      Ring { inner: 3_900_000, outer: 4_100_000, dust: 2 * earth, gas: 0 },
+      Ring { inner: 4_900_000, outer: 5_100_000, dust: earth / 2, gas: 0 },
+    ]
+  )
+
+  anchor(edit system, au)
+  anchor(edit system, 5 * au)
+  place(edit system, 1_200_000)
+  place(edit system, 4 * au)
+  expect outline(system) == [(0, au, 0, 1_200_000, true), (1, 5 * au, 0, 2_500_000, true)]
+  expect (system.planets[1].rock, system.planets[1].ice) == (1_250_000, 1_250_000)
+}
+
+test "an anchored planet can gain gas, and change its kind" {
+  var system = sun_with([ring_at(au, earth), ring_at(1_200_000, 6 * earth, 10 * earth)])
+  anchor(edit system, au)
+  expect only_planet(system).kind() == :rocky
+  place(edit system, 1_200_000)
+  expect outline(system) == [(0, au, 0, 11_000_001, true)]
+
+  home = only_planet(system)
+  expect (home.kind(), home.rock, home.gas) == (:gas_dwarf, 7 * earth, 4_000_001)
+}
+
+test "an anchored planet gains the history of what it absorbs" {
+  var system =
+    sun_with([ring_at(au, earth / 5), ring_at(1_300_000, 3 * earth), ring_at(1_600_000, earth)])
+  place(edit system, 1_300_000)
+  place(edit system, 1_600_000)
+  anchor(edit system, au)
+  expect outline(system) == [(2, au, 0, 4_200_000, true)]
+  expect only_planet(system).collisions.map(each => (each.survivor.seed, each.absorbed.seed))
+    == [(0, 1), (2, 0)]
+}
+
+// The spacing rule outranks an anchor. NOTES.md has the question.
+test "of two anchored planets that crowd each other, the heavier or older stays where it is" {
+  (dust, seed, radius, eccentricity) =
+    each((earth - 1, 0, au, 10), (earth, 0, au, 10), (earth + 1, 1, 1_200_000, 20))
+
+  var system = sun_with([ring_at(au, earth), ring_at(1_200_000, dust)])
+  anchor(edit system, au, eccentricity: 10)
+  anchor(edit system, 1_200_000, eccentricity: 20)
+  expect outline(system) == [(seed, radius, eccentricity, earth + dust, true)]
+  expect only_planet(system).collisions.map(each => (each.absorbed.seed, each.absorbed.is_anchored))
+    == [(1 - seed, true)]
+}
+
+test "under the Hill rule, two anchored planets can outgrow the room between them" {
+  rings = [ring_at(au, earth), ring_at(1_300_000, earth), ring_at(1_600_000, 30 * earth)]
+  var system = sun_with(rings, :hill_radii(11))
+  anchor(edit system, au)
+  anchor(edit system, 1_300_000)
+  expect system.planets.size == 2
+
+  place(edit system, 1_600_000)
+  expect outline(system) == [(1, 1_300_000, 0, 32 * earth, true)]
+  expect only_planet(system).collisions.map(each => (each.survivor.seed, each.absorbed.seed))
+    == [(1, 2), (1, 0)]
+}
