@@ -64,7 +64,12 @@ fn expect_whole_history(world: Planet) {
       expect body.mass >= (masses.get(body.seed) else 1)
     }
 
-    expect collision.survivor.mass >= collision.absorbed.mass
+    if collision.survivor.is_anchored == collision.absorbed.is_anchored {
+      expect collision.survivor.mass >= collision.absorbed.mass
+    } else {
+      expect collision.survivor.is_anchored
+    }
+
     absorbed.add(collision.absorbed.seed)
     _ = masses.swap_remove(collision.absorbed.seed)
     masses[collision.survivor.seed] = collision.survivor.mass + collision.absorbed.mass
@@ -76,7 +81,11 @@ fn expect_whole_history(world: Planet) {
 test "systems around ordinary stars keep the rules" {
   star = each(Star(0.1, 0.001), Star(1.0, 1.0), Star(8.0, 2000.0))
   spacing = each(Spacing.hill_radii(8), Spacing.percent(40), Spacing.gap(au))
-  for seed in 0..10 { expect_sound(grown(star, seed, Rules { spacing })) }
+  for seed in 0..10 {
+    system = grown(star, seed, Rules { spacing })
+    expect_sound(system)
+    expect not system.planets.any(world => world.is_anchored)
+  }
 }
 
 test "any disk and rules give a system that keeps the rules" (
@@ -104,6 +113,53 @@ test "each seed that took root is a planet, or was absorbed once" (seed: u8) {
 
   absorbed = system.planets.flat_map(world => world.collisions.map(each => each.absorbed.seed))
   expect (absorbed + system.planets.map(world => world.seed)).sorted() == rooted
+}
+
+test "a home world among random seeds stays where it was put, whenever it's dropped" {
+  star = Star(1.0, 1.0)
+  disk = Profile.typical(star).spread(star)
+  orbit = Orbit { radius: au, eccentricity: 17 }
+  home_seed = each(0, 5, 20)
+  var outweighed = 0
+  for rng_seed in 0..100 {
+    var system = System(star, disk), rng = random.new(rng_seed)
+    for _ in 0..home_seed { _ = system.drop_random_seed(edit rng) }
+    landing = system.drop_seed(orbit, is_anchored: true)
+    for _ in 0..80 { _ = system.drop_random_seed(edit rng) }
+
+    homes = system.planets.filter(world => world.is_anchored)
+    expected: List<(Int, Orbit)> = if landing is :took_root { [(home_seed, orbit)] } else { [] }
+    expect homes.map(home => (home.seed, home.orbit)) == expected
+    expect_sound(system)
+    outweighed += homes.sum(
+      home => home.collisions.count(each => each.survivor.mass < each.absorbed.mass)
+    )
+  }
+
+  // The anchor was put to the test.
+  expect outweighed > 0
+}
+
+test "crowded anchors keep the rules, and no ordinary body absorbs one" (seed: Int) {
+  star = Star(1.0, 1.0)
+  spacing = each(Spacing.hill_radii(11), Spacing.percent(50), Spacing.gap(au))
+  disk = Profile { ..Profile.typical(star), ring_count: 100 }.spread(star)
+  var system = System(star, disk, Rules { spacing }), rng = random.new(seed)
+  var homes = Map<Int, Orbit>()
+  for _ in 0..10 {
+    number = system.seeds_dropped
+    orbit = Orbit { radius: disk.rings[rng.below(100)].inner, eccentricity: rng.below(300) }
+    if system.drop_seed(orbit, is_anchored: true) is :took_root { homes[number] = orbit }
+    for _ in 0..4 { _ = system.drop_random_seed(edit rng) }
+    expect_sound(system)
+  }
+
+  for world in system.planets {
+    expect homes.get(world.seed) == if world.is_anchored { world.orbit } else { none }
+    for collision in world.collisions {
+      expect homes.has(collision.survivor.seed) or not homes.has(collision.absorbed.seed)
+    }
+  }
 }
 
 test "the same random numbers grow the same system, and others grow another" {

@@ -11,6 +11,7 @@ data World {
   seed: Int,
   radius: Int,
   eccentricity: Int,
+  is_anchored: Bool,
   rock: Int = 0,
   ice: Int = 0,
   gas: Int = 0,
@@ -25,7 +26,7 @@ fn World.farthest(self) -> Int { @radius + @radius * @eccentricity / 1000 }
 
 fn World.snapshot(self) -> Body {
   orbit = Orbit { radius: @radius, eccentricity: @eccentricity }
-  Body { seed: @seed, orbit, mass: @mass(), dust: @rock + @ice }
+  Body { seed: @seed, orbit, mass: @mass(), dust: @rock + @ice, is_anchored: @is_anchored }
 }
 
 data Model {
@@ -47,14 +48,14 @@ fn Model.drop_random(edit self, edit rng: Rng) -> Landing {
   @drop(Orbit { radius, eccentricity: tries.sorted()[0] })
 }
 
-fn Model.drop(edit self, orbit: Orbit) -> Landing {
+fn Model.drop(edit self, orbit: Orbit, is_anchored: Bool = false) -> Landing {
   seed = @seeds_dropped
   @seeds_dropped += 1
   if not @rings.any(ring => ring.inner <= orbit.radius < ring.outer and ring.dust > 0) {
     return :no_dust
   }
 
-  var world = World { seed, radius: orbit.radius, eccentricity: orbit.eccentricity }
+  var world = World { seed, radius: orbit.radius, eccentricity: orbit.eccentricity, is_anchored }
   loop {
     @sweep(edit world)
     crowding = @worlds.filter(other => @are_crowded(world, other))
@@ -135,12 +136,17 @@ fn hill_root(masses: i128, star_mass: i128) -> i128 {
 }
 
 fn Model.collide(edit self, a: World, b: World, during_seed: Int) -> World {
-  by_rank = [a.snapshot(), b.snapshot()].sorted_by(body => (-body.mass, body.seed))
-  @log.push(Collision { during_seed, survivor: by_rank[0], absorbed: by_rank[1] })
+  by_rank = [a, b].sorted_by(world => (not world.is_anchored, -world.mass(), world.seed))
+  (survivor, absorbed) = (by_rank[0], by_rank[1])
+  @log.push(Collision { during_seed, survivor: survivor.snapshot(), absorbed: absorbed.snapshot() })
+
+  // Nothing pulls an anchored world off its orbit.
+  pull = if survivor.is_anchored { 0 } else { absorbed.mass() }
   World {
-    seed: by_rank[0].seed,
-    radius: mean(a.radius, a.mass(), b.radius, b.mass()),
-    eccentricity: mean(a.eccentricity, a.mass(), b.eccentricity, b.mass()),
+    seed: survivor.seed,
+    radius: mean(survivor.radius, survivor.mass(), absorbed.radius, pull),
+    eccentricity: mean(survivor.eccentricity, survivor.mass(), absorbed.eccentricity, pull),
+    is_anchored: a.is_anchored or b.is_anchored,
     rock: a.rock + b.rock,
     ice: a.ice + b.ice,
     gas: a.gas + b.gas,
@@ -242,7 +248,14 @@ fn Model.expect_same(self, system: System) {
   expect system.planets.size == @worlds.size
   for at, planet in system.planets {
     world = @worlds[at]
-    body = Body { seed: planet.seed, orbit: planet.orbit, mass: planet.mass(), dust: planet.dust() }
+    body = Body {
+      seed: planet.seed,
+      orbit: planet.orbit,
+      mass: planet.mass(),
+      dust: planet.dust(),
+      is_anchored: planet.is_anchored,
+    }
+
     expect body == world.snapshot()
     expect (planet.rock, planet.ice, planet.gas) == (world.rock, world.ice, world.gas)
     expect planet.collisions == world.hits.map(hit => @log[hit])
@@ -253,10 +266,18 @@ fn Model.expect_same(self, system: System) {
   for at, satellites in all_satellites { @expect_same_satellites(at, satellites) }
 }
 
-fn expect_agreement(star: Star, disk: DustDisk, rules: Rules, orbits: [Orbit]) {
+// `anchored` has the numbers of the seeds to anchor.
+fn expect_agreement(
+  star: Star,
+  disk: DustDisk,
+  rules: Rules,
+  orbits: [Orbit],
+  anchored: [Int] = [],
+) {
   var system = System(star, disk, rules), model = Model { star, rules, rings: disk.rings }
-  for orbit in orbits {
-    expect system.drop_seed(orbit) == model.drop(orbit)
+  for seed, orbit in orbits {
+    is_anchored = anchored.has(seed)
+    expect system.drop_seed(orbit, is_anchored) == model.drop(orbit, is_anchored)
     model.expect_same(system)
   }
 }
@@ -289,6 +310,7 @@ test "it agrees with the model on a typical disk" {
     })
 
     expect_agreement(star, disk, Rules { spacing }, orbits)
+    expect_agreement(star, disk, Rules { spacing }, orbits, anchored: [0, 3, 6, 9, 12, 24, 48])
   }
 }
 
@@ -335,7 +357,7 @@ test "it agrees with the model on any star, disk and rules" (
 type Few = Int where 0 <= it <= 5
 type Near = Int where 1 <= it <= 30
 type SmallRing { gap: Few, extra_width: Few, dust: Few, gas: Few }
-type SmallSeed { radius: Near, tenths: Few }
+type SmallSeed { radius: Near, tenths: Few, is_anchored: Bool }
 
 test "it agrees with the model on tiny disks" (
   shapes: List<SmallRing>,
@@ -357,7 +379,9 @@ test "it agrees with the model on tiny disks" (
 
   // This star weighs 3,329 units, and its frost line is at 8.5.
   star = Star(1e-8, 1e-11)
+  anchored = List.filled_by(seeds.size, at => at).filter(at => seeds[at].is_anchored)
   expect_agreement(star, DustDisk(rings), rules, orbits)
+  expect_agreement(star, DustDisk(rings), rules, orbits, anchored)
   expect_random_agreement(star, DustDisk(rings), Rules { ..rules, seeds: seeds.size }, rng_seed)
 }
 
