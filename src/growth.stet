@@ -48,6 +48,7 @@ pub type System {
   claim every planet in @planets {
     were_all_crowded(planet.collisions, @rules.spacing, @star.mass)
   }
+  claim every planet in @planets { only_anchors_absorbed_anchors(planet.collisions) }
   // No seed is named twice, or before it's dropped. `drop_seed` claims that none is lost.
   claim every seed: Int {
     times_named(@planets, seed) <= Int(0 <= seed < @seeds_dropped)
@@ -142,6 +143,15 @@ pub fn System.drop_seed(edit self, orbit: Orbit, is_anchored: Bool = false) -> L
         + Int(result is :took_root and number == old @seeds_dropped)
   }
 
+  // Each anchored seed that took root is on the orbit that it was given, or was until it was
+  // absorbed. No other planet is anchored.
+  claim every number: Int, path: Orbit {
+    times_anchored(@planets, number, path)
+      == times_anchored(old @planets, number, path) + Int(
+        result is :took_root and is_anchored and number == old @seeds_dropped and path == orbit
+      )
+  }
+
   claim never uses DustDisk.take_dust except [Planet.sweep]
   claim never uses DustDisk.take_gas except [Planet.sweep]
 
@@ -173,6 +183,14 @@ pub fn System.drop_seed(edit self, orbit: Orbit, is_anchored: Bool = false) -> L
         == times_named(old @planets, number) + Int(number == seed)
     }
 
+    invariant every planet in @planets { only_anchors_absorbed_anchors(planet.collisions) }
+    invariant only_anchors_absorbed_anchors(body.collisions)
+    invariant every number: Int, path: Orbit {
+      times_anchored(@planets, number, path) + body.times_anchored(number, path)
+        == times_anchored(old @planets, number, path)
+          + Int(is_anchored and number == seed and path == orbit)
+    }
+
     invariant if (old self).keeps_max_eccentricity()
         and orbit.eccentricity <= @rules.max_eccentricity {
       body.orbit.eccentricity <= @rules.max_eccentricity
@@ -196,8 +214,9 @@ pub fn System.drop_seed(edit self, orbit: Orbit, is_anchored: Bool = false) -> L
 pub fn System.drop_random_seed(edit self, edit rng: Rng) -> Landing {
   claim @seeds_dropped == old @seeds_dropped + Int(not @disk.rings.is_empty())
   claim if not @disk.rings.is_empty() { System.drop_seed called }
-  claim before System.drop_seed(system, orbit, _) {
-    orbit.eccentricity <= system.rules.max_eccentricity
+  claim before System.drop_seed(system, orbit, is_anchored) {
+    not is_anchored
+      and orbit.eccentricity <= system.rules.max_eccentricity
       and any ring in system.disk.rings { ring.inner <= orbit.radius < ring.outer }
   }
 
@@ -271,6 +290,10 @@ spec fn were_all_crowded(collisions: [Collision], spacing: Spacing, star_mass: I
   }
 }
 
+spec fn only_anchors_absorbed_anchors(collisions: [Collision]) -> Bool {
+  every each in collisions { each.survivor.is_anchored or not each.absorbed.is_anchored }
+}
+
 spec fn has_no_dust_in(band: Band, rings: [Ring]) -> Bool {
   every ring in rings { ring.dust == 0 or not touches(band, ring) }
 }
@@ -278,4 +301,9 @@ spec fn has_no_dust_in(band: Band, rings: [Ring]) -> Bool {
 // How many planets grew from this seed, plus how many recorded collisions absorbed it.
 spec fn times_named(planets: [Planet], seed: Int) -> Int {
   planets.sum(planet => planet.times_named(seed))
+}
+
+// The same, counting only the bodies that are anchored on this orbit.
+spec fn times_anchored(planets: [Planet], seed: Int, orbit: Orbit) -> Int {
+  planets.sum(planet => planet.times_anchored(seed, orbit))
 }

@@ -154,6 +154,7 @@ internal fn Planet.sweep(edit self, edit disk: DustDisk, critical_mass: Mass) {
   claim every at, ring in old disk.rings { disk.rings[at] == ring or @has_reached(ring) }
   claim if (old disk).has_dust_at(@orbit.radius) { @dust() > 0 }
   claim @seed == old @seed and @orbit == old @orbit and @collisions == old @collisions
+  claim @is_anchored == old @is_anchored
 
   var cold = 0
   loop {
@@ -220,6 +221,16 @@ pub spec fn Planet.times_named(self, seed: Int) -> Int {
   Int(@seed == seed) + @collisions.count(collision => collision.absorbed.seed == seed)
 }
 
+// How often the planet, or a body that it absorbed, is this seed anchored on this orbit.
+pub spec fn Planet.times_anchored(self, seed: Int, orbit: Orbit) -> Int {
+  Int(@body().is_anchored_as(seed, orbit))
+    + @collisions.count(collision => collision.absorbed.is_anchored_as(seed, orbit))
+}
+
+spec fn Body.is_anchored_as(self, seed: Int, orbit: Orbit) -> Bool {
+  @is_anchored and @seed == seed and @orbit == orbit
+}
+
 // Joins two planets. An anchored one survives an ordinary one, and stays on its orbit. Between two
 // of a kind the heavier survives, or the older if they weigh the same.
 internal fn merge(take a: Planet, take b: Planet, during_seed: Int) -> Planet {
@@ -233,11 +244,17 @@ internal fn merge(take a: Planet, take b: Planet, during_seed: Int) -> Planet {
     result.times_named(seed) == (old a).times_named(seed) + (old b).times_named(seed)
   }
 
+  claim every seed: Int, orbit: Orbit {
+    result.times_anchored(seed, orbit)
+      == (old a).times_anchored(seed, orbit) + (old b).times_anchored(seed, orbit)
+  }
+
   // The last collision is this one, and the others are all that the two had.
   spec latest = result.collisions[result.collisions.size - 1]
   claim latest.during_seed == during_seed and latest.survivor.seed == result.seed
   claim (latest.survivor, latest.absorbed) == ((old a).body(), (old b).body())
     or (latest.survivor, latest.absorbed) == ((old b).body(), (old a).body())
+  claim latest.survivor.is_anchored == (old a.is_anchored or old b.is_anchored)
   claim if latest.survivor.is_anchored == latest.absorbed.is_anchored {
     latest.survivor.mass >= latest.absorbed.mass
   }
