@@ -107,6 +107,7 @@ internal fn DustDisk.take_dust(edit self, band: Band, frost_line: F64) -> Haul {
   var warm = 0, cold = 0
   (first, end) = @touched_by(band)
   for at in first..end {
+    // What has left the rings is in the haul, and the disk's total still counts it.
     invariant @rings.sum(ring => ring.dust) + warm + cold == @dust
     invariant dust_beyond(frost_line, @rings) + cold == dust_beyond(frost_line, old @rings)
     invariant every i, ring in old @rings {

@@ -70,6 +70,8 @@ internal fn divide(planet: Planet, hold: Int, critical_mass: Mass) -> Satellites
 
     // The pieces never take more than their share of the ice, so the globe can't run out.
     invariant (planet.ice - globe.ice) * planet.dust() <= taken * planet.ice
+
+    // The globe is left with enough dust after every piece.
     invariant taken == 0 or can_spare(planet, taken, critical_mass)
 
     // The distance is the next moon's, until there's no room for another.
