@@ -1,6 +1,6 @@
 // Grows a galaxy's worth of ordinary systems, and one from the widest and heaviest disk there can
-// be. Then it asks for their moons.
-import accrete { Profile, Rules, Star, System, au, earth }
+// be, with and without anchors. Then it asks for their moons.
+import accrete { DustDisk, Orbit, Profile, Rules, Star, System, au, earth }
 import random
 
 fn main() {
@@ -46,7 +46,28 @@ fn main() {
 
     asked = Clock.monotonic()
     Console.print("They have {count_moons(system)} moons, found in {Clock.monotonic() - asked}")
+
+    grow_anchored(star, profile.spread(star))
   }
+}
+
+// Drops a million seeds, of which every other one is anchored.
+fn grow_anchored(star: Star, take disk: DustDisk) {
+  begun = Clock.monotonic()
+  var rng = random.new(2)
+  var system = System(star, disk, Rules { spacing: :percent(50) }), homes = Map<Int, Orbit>()
+  for _ in 0..500_000 {
+    seed = system.seeds_dropped
+    orbit = Orbit { radius: system.disk.rings[rng.below(system.disk.rings.size)].inner }
+    if system.drop_seed(orbit, is_anchored: true) is :took_root { homes[seed] = orbit }
+    _ = system.drop_random_seed(edit rng)
+  }
+
+  left = system.planets.filter(planet => planet.is_anchored)
+  Console.print("{left.size} of {homes.size} anchors are left, after {Clock.monotonic() - begun}")
+  if left.is_empty() { panic("no anchor is left") }
+  if left.any(home => homes.get(home.seed) != home.orbit) { panic("an anchored planet moved") }
+  Console.print("That system has {count_moons(system)} moons")
 }
 
 // It also checks that each planet's parts add up.
