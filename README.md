@@ -57,7 +57,48 @@ There are two demos:
 | `kind()` | `dwarf`, `rocky`, `icy`, `gas_dwarf`, `ice_giant` or `gas_giant` |
 | `temperature()`, `climate()` | Kelvins without air, and `hot`, `temperate` or `cold` |
 | `seed` | The number of the seed that it grew from, which no other planet in the system has |
-| `collisions` | Oldest first. Each has the `survivor` and the `absorbed` body as they were just before, with its `seed`, `orbit`, `mass` and `dust` |
+| `is_anchored` | Whether that seed was anchored |
+| `collisions` | Oldest first. Each has the `survivor` and the `absorbed` body as they were just before, with its `seed`, `orbit`, `mass`, `dust` and `is_anchored` |
+
+## A home world
+Later seeds often move or absorb a planet that you've placed. To keep it where you put it, anchor
+its seed.
+
+```stet
+import games/accrete { Orbit, Profile, Star, System, au, in_au, in_earths }
+import random
+
+fn main() {
+  star = Star(1.0, 1.0)
+  var system = System(star, Profile.typical(star).spread(star)), rng = random.new(7)
+  if system.drop_seed(Orbit { radius: au, eccentricity: 17 }, is_anchored: true) is :no_dust {
+    Console.print("There's no dust there to make a home from")
+    return
+  }
+
+  for _ in 0..80 { _ = system.drop_random_seed(edit rng) }
+
+  for planet in system.planets {
+    name = if planet.is_anchored { "Home" } else { "Seed {planet.seed}" }
+    distance = in_au(planet.orbit.radius).to_fixed(2)
+    mass = in_earths(planet.mass()).to_fixed(1)
+    Console.print("{name}: {planet.kind().name} at {distance} AU, {mass} Earths")
+  }
+}
+```
+
+An anchored seed is numbered, takes root and sweeps like any other. You can drop one at any point in
+the growth, but it needs dust to land on, so first is safest. Its planet keeps that seed's number,
+radius and eccentricity, and absorbs any ordinary body that crowds it, however heavy. So a home
+world can still grow, and change its kind.
+
+You can anchor several, but **two anchored planets that crowd each other still merge**, since the
+spacing rule always holds. The heavier one survives on its own orbit, or the older one if they weigh
+the same, and the other becomes an `absorbed` body that `is_anchored`. Under `:percent` or `:gap`
+spacing, two that have room at first always will. Under the default Hill rule they need more room as
+they grow, so a later seed can bring them to merge. In 2,000 typical Sun systems, anchors at 1 and
+1.5 AU never merged, but those at 5 and 10 AU, where giants form, did in 15%. So check that each is
+still among the `planets` at the end.
 
 ## Moons and rings
 Ask for them after any seed. They use no random numbers, and take no time unless you ask. They're
@@ -153,7 +194,8 @@ of their number: about a second for 40,000, and most of a minute for 160,000.
    Earths of it.
 4. It repeats those two steps until it gains nothing.
 5. If a planet is too close, or their orbits cross, it merges with the nearest such planet and goes
-   back to step 2. Their new orbit is the mean of the two, by mass.
+   back to step 2. Their new orbit is the mean of the two, by mass, unless the survivor is anchored
+   and so keeps its own.
 
 ## What's proved
 These hold for every star, disk and set of rules, after every seed:
@@ -176,7 +218,11 @@ These hold for every star, disk and set of rules, after every seed:
 - A seed takes root exactly when it lands on dust. If it doesn't, no ring or planet changes.
 - Each seed that took root is either one planet's `seed`, or the `absorbed` body of just one recorded
   collision. No other seed is either.
-- A random seed lands inside a ring, and keeps to `max_eccentricity`, as do all of `grow`'s planets.
+- Each anchored seed that took root is an anchored planet with that seed's number, radius and
+  eccentricity, unless it was absorbed there by another anchored planet that crowded it. No other
+  planet is anchored.
+- A random seed is never anchored. It lands inside a ring, and keeps to `max_eccentricity`, as do
+  all of `grow`'s planets.
 - `grow` drops as many seeds as the rules say, or none if the disk has no rings. It always comes to
   an end, and can't read a clock or anything else but its arguments.
 
@@ -207,9 +253,9 @@ and a wrong one would panic. The package has no other panic.
 
 ## What's only tested
 - How far a body reaches, where the frost line is, which rings in reach give up their gas, which
-  crowding planet a body merges with first, where it ends up, and the rest of what each collision
-  records. These are compared with a plain model after every seed, under all three spacing rules,
-  for placed seeds and for random ones.
+  crowding planet a body merges with first, where an ordinary one ends up, and the rest of what each
+  collision records. These are compared with a plain model after every seed, under all three spacing
+  rules, for placed seeds, anchored ones and random ones.
 - Which pieces a planet offers and takes, and so how many moons it has and whether it has a ring.
   Also each piece's rock and ice, and each moon's seed and month. These are compared with the same
   model after every seed.
