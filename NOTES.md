@@ -5,8 +5,8 @@
   place for good, but rule 3 says that both can't stay, and SPEC.md promises that too. Here rule 3
   wins. They merge, the heavier survives (or the older, if they weigh the same), and it stays on its
   own orbit. So one player's home world can absorb another's. Refusing the second seed wouldn't be
-  enough: under the Hill rule, two that had room at first can outgrow it many seeds later. Anchors at
-  5 and 10 AU do in about 15% of default Sun systems. Letting the older always survive would be a
+  enough: under the Hill rule, two that had room at first can outgrow it many seeds later. Anchors
+  at 5 and 10 AU do in about 15% of default Sun systems. Letting the older always survive would be a
   small change, but keeping both means giving up rule 3.
 
 ## Rules that must always hold
