@@ -202,25 +202,26 @@ These hold for every star, disk and set of rules, after every seed:
 - The planets and the remaining rings add up to the disk's starting mass exactly. So do the
   planets, the belts and the remaining gas.
 - A planet has gas only if its dust is above the critical mass. If it's x Earths above, it has at
-  least x² Earths of gas, or there's none left in its reach. A sweep stops within a unit of that.
+  least x² Earths of gas, or there's none left in its reach. A sweep never fills it more than a unit
+  past x².
 - No ring ever gains dust or gas.
-- Half the dust that a sweep takes from beyond the frost line is ice, and the rest is rock.
-- Every pair of planets is at least as far apart as the spacing rule says, in exact arithmetic, and
-  no two orbits touch or cross. A planet's `farthest()` is always less than the next one's
-  `nearest()`.
-- Two bodies are merged only if they break that rule. Under the Hill rule that includes a pair that
-  would break it if a Hill radius were wider by a ten-millionth of their mean distance from the star.
+- Half the dust that a sweep takes from rings that start at or beyond the frost line is ice. All
+  other dust is rock, even in a wide ring that lies mostly beyond the line.
+- The radii of any two planets' orbits differ by at least what the spacing rule says. Eccentric
+  orbits can pass much closer than that, but never touch or cross: a planet's `farthest()` is always
+  less than the next one's `nearest()`.
+- Two bodies are merged only if they break the spacing rule, or their orbits touch or cross. The
+  Hill rule is worked out to seven decimal places, and a pair that's in doubt is merged.
 - A sweep changes only rings that the body reaches, or would reach if it were lighter. No dust is
-  left within any planet's reach, which takes in its whole orbit. Exactly how much farther it goes
-  is only tested.
+  left within any planet's reach, which takes in its whole orbit. How far a body reaches past its
+  orbit is only tested.
 - The belts cover exactly the distances that still have dust, each holds the dust of its rings, and
   no two touch. No planet's orbit passes through one.
 - A seed takes root exactly when it lands on dust. If it doesn't, no ring or planet changes.
 - Each seed that took root is either one planet's `seed`, or the `absorbed` body of just one recorded
   collision. No other seed is either.
-- Each anchored seed that took root is an anchored planet with that seed's number, radius and
-  eccentricity, unless it was absorbed there by another anchored planet that crowded it. No other
-  planet is anchored.
+- An anchored seed's planet keeps that seed's number, radius and eccentricity, and no ordinary body
+  ever absorbs it. Only another anchored planet that crowds it can. No other planet is anchored.
 - A random seed is never anchored. It lands inside a ring, and keeps to `max_eccentricity`, as do
   all of `grow`'s planets.
 - `grow` drops as many seeds as the rules say, or none if the disk has no rings. It always comes to
