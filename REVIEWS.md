@@ -41,3 +41,54 @@ No bug was found.
   2,000 typical Sun systems, and within 0.001 AU for `random.new(1844)`.
 - Rings laid out to be reached one at a time are as slow as README.md says: 2 seconds for 40,000,
   and 30 for 160,000.
+
+## 2027-01-09, at 7240e54
+No bug was found. This review looked where the one above didn't, mostly from a separate project.
+
+### What was tried
+- **Known answers.** Rings built from our eight planets and from TRAPPIST-1's seven gave those
+  planets back, with their masses and years, under `:hill_radii(7)` and `:hill_radii(6)`. In 32
+  profiles, the share of the gas inside each edge was within 0.0002 of the density's integral.
+- **One change at a time,** in 5,000 systems. Brightness changed no planet's orbit, dust or gas. A
+  seed dropped again on a planet came to nothing, and a second system grown from the leftover disk
+  still added up. With every distance 1,000 times greater, all but 3 were the same, and in those a
+  reach ended within a unit of a ring's edge.
+- **The same system every time.** `grow` agreed with dropping seeds one by one, even when copies
+  were grown on the side and moons were asked for in between. 2,000 systems around random stars were
+  the same in `stet run`, `stet build`, parallel tasks and a web page's test, and 10 were the same
+  when grown at build time. A real browser wasn't tried, since there was none.
+- **Each rule and star in turn.** 41 settings of the ring count, seeds, eccentricity, critical mass,
+  spacing and star grew 2,000 systems each. Results settle as rings are added. No moon outweighed
+  its globe, or had a month as long as its planet's year.
+- **Time.** With no anchors, growing takes 0.3% more instructions than before moons and anchors were
+  added. README.md's times for a system and a disk hold.
+- **Misuse and shipping.** A caller can't forge a `Star` or a `DustDisk`, or edit a `System`'s
+  planets, rings or rules. `stet release` passes, and the chart is well-formed and fits its frame.
+
+### For the owner to decide
+1. **A game can't save a system, or compare two.** `System`, `Planet`, `Star` and `DustDisk` are
+   refused in a caller's `Json` or `Bytes` record, and `==` on a `System` or a `Planet` doesn't
+   compile outside the package. To go on growing after a load, a game has to keep its inputs and
+   drop every seed again. README.md doesn't say so. Should they be savable?
+2. **The default spacing can't hold some real systems, even with every planet anchored.** This adds
+   to the open question in NOTES.md. Give each planet a ring one unit wide with its real mass, and
+   anchor them from the star outward. Jupiter absorbs Saturn, and TRAPPIST-1's seven planets become
+   four. A writer who copies a real system has to lower `:hill_radii`.
+3. **A typical disk ignores brightness, so it can miss the place for a home.** With
+   `Star(0.09, 0.00055)`, the demo's red dwarf, the Earth's warmth is at 0.0235 AU, but the disk
+   starts at 0.027, so an anchor there gets `:no_dust`. With `Star(0.08, 0.0003)`, 695 of 2,000
+   systems have a temperate, rocky planet, against 1,950 for the Sun.
+4. **A profile from someone hostile is as unsafe as a list of rings,** and README.md warns only of
+   the list. No honest game would give these numbers.
+   - With `Star(0.000003, 1.0)`, spread `Profile { inner: au, outer: 100 * au, dust: 98_171_000 *
+     earth, gas: 0, falloff: -2.1, ring_count: 1_000_000 }`. One seed at `au + 10` takes 20 seconds,
+     and a lighter star gave 74. With a real star's mass, the slowest found was 0.8 seconds.
+   - The checks that README.md suggests don't limit the work. `RingCount.of` accepts a trillion, and
+     ten million rings take 540 MB. `grow` drops every seed even when no dust is left, at 3 seconds
+     for each hundred million.
+
+### Gaps that the owner has already settled
+- A home that's anchored late seldom takes root. At 1 AU from the Sun, it finds no dust in 38% of
+  systems after 5 random seeds, and in 78% after 20.
+- Thin dust shows as many belts. A tenth of an Earth in a million rings, from 1 to 40 AU, is 100,000
+  belts before any seed is dropped.
