@@ -19,8 +19,9 @@ pub data Rules {
   max_eccentricity: Eccentricity = 350,
 }
 
-// What became of a seed.
-pub type Landing = took_root | no_dust
+// What became of a seed. With `anchor_lost` it took root too, but an anchored body was absorbed
+// during the drop, which may have been the seed's own.
+pub type Landing = took_root | no_dust | anchor_lost
 
 pub type System {
   pub readonly star: Star,

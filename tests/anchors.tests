@@ -1,8 +1,9 @@
 // Worked examples of anchored home worlds, as a game sees them.
 import accrete {
-  Belt, Body, Collision, Distance, DustDisk, Eccentricity, Mass, Orbit, Planet, Ring, Rules,
-  Spacing, Star, System, au, earth,
+  Belt, Body, Collision, Distance, DustDisk, Eccentricity, Mass, Orbit, Planet, Profile, Ring,
+  Rules, Spacing, Star, System, au, earth,
 }
+import random
 
 // A ring that's a tenth of an AU wide.
 fn ring_at(middle: Distance, dust: Mass, gas: Mass = 0) -> Ring {
@@ -161,4 +162,27 @@ test "under the Hill rule, two anchored planets can outgrow the room between the
   expect outline(system) == [(1, 1_300_000, 0, 32 * earth, true)]
   expect only_planet(system).collisions.map(each => (each.survivor.seed, each.absorbed.seed))
     == [(1, 2), (1, 0)]
+}
+
+test "a seed that crowds a home answers that an anchor was lost, but only if it was anchored" {
+  is_anchored = each(true, false)
+  var system = sun_with(home_rings)
+  anchor(edit system, au)
+  expect system.drop_seed(Orbit { radius: 1_200_000 }, is_anchored)
+    == if is_anchored { :anchor_lost } else { :took_root }
+  expect outline(system) == [(0, au, 0, 1_200_000, true)]
+}
+
+test "a random seed that brings two homes to merge answers that an anchor was lost" {
+  star = Star(1.0, 1.0)
+  var system = System(star, Profile.typical(star).spread(star)), rng = random.new(8)
+  anchor(edit system, au)
+  anchor(edit system, 1_200_000)
+  var losses = List<Int>()
+  for seed in 2..82 {
+    if system.drop_random_seed(edit rng) is :anchor_lost { losses.push(seed) }
+  }
+
+  expect system.planets.filter(planet => planet.is_anchored).map(home => home.seed) == [0]
+  expect losses == [5]
 }
