@@ -129,7 +129,7 @@ pub fn System.drop_seed(edit self, orbit: Orbit, is_anchored: Bool = false) -> L
   claim terminates
   claim @starting_mass == old @starting_mass and @rules == old @rules
   claim identical(@star, old @star)
-  claim (result is :took_root) == (old @disk).has_dust_at(orbit.radius)
+  claim (result is not :no_dust) == (old @disk).has_dust_at(orbit.radius)
   claim if result is :no_dust { @disk == old @disk and identical(@planets, old @planets) }
   claim has_gained_nothing(old @disk.rings, @disk.rings)
   claim if (old self).keeps_max_eccentricity() and orbit.eccentricity <= @rules.max_eccentricity {
@@ -141,7 +141,7 @@ pub fn System.drop_seed(edit self, orbit: Orbit, is_anchored: Bool = false) -> L
   claim every number: Int {
     times_named(@planets, number)
       == times_named(old @planets, number)
-        + Int(result is :took_root and number == old @seeds_dropped)
+        + Int(result is not :no_dust and number == old @seeds_dropped)
   }
 
   // Each anchored seed that took root is on the orbit that it was given, or was until it was
@@ -149,9 +149,14 @@ pub fn System.drop_seed(edit self, orbit: Orbit, is_anchored: Bool = false) -> L
   claim every number: Int, path: Orbit {
     times_anchored(@planets, number, path)
       == times_anchored(old @planets, number, path) + Int(
-        result is :took_root and is_anchored and number == old @seeds_dropped and path == orbit
+        result is not :no_dust and is_anchored and number == old @seeds_dropped and path == orbit
       )
   }
+
+  // The caller is told exactly when it has fewer anchored planets than it would expect.
+  claim (result is :anchor_lost)
+    == (anchor_count(@planets)
+      < anchor_count(old @planets) + Int(result is not :no_dust and is_anchored))
 
   claim never uses DustDisk.take_dust except [Planet.sweep]
   claim never uses DustDisk.take_gas except [Planet.sweep]
@@ -294,6 +299,8 @@ spec fn were_all_crowded(collisions: [Collision], spacing: Spacing, star_mass: I
 spec fn only_anchors_absorbed_anchors(collisions: [Collision]) -> Bool {
   every each in collisions { each.survivor.is_anchored or not each.absorbed.is_anchored }
 }
+
+spec fn anchor_count(planets: [Planet]) -> Int { planets.count(planet => planet.is_anchored) }
 
 spec fn has_no_dust_in(band: Band, rings: [Ring]) -> Bool {
   every ring in rings { ring.dust == 0 or not touches(band, ring) }

@@ -66,7 +66,8 @@ fn Model.drop(edit self, orbit: Orbit, is_anchored: Bool = false) -> Landing {
 
   @worlds.push(world)
   @worlds.sort_by(each => each.radius)
-  :took_root
+  is_anchor_lost = @log.any(each => each.during_seed == seed and each.absorbed.is_anchored)
+  if is_anchor_lost { :anchor_lost } else { :took_root }
 }
 
 // All the dust is gathered as rock, and then half of what came from beyond the frost line is ice.
