@@ -26,6 +26,7 @@
 11. No ordinary body ever moves or absorbs an anchored planet. It keeps its seed's number, radius
     and eccentricity, unless it and another anchored planet break rule 3.
 12. Anchors change nothing, and cost no time, in a system that has no anchored seed.
+13. A drop answers that an anchor was lost exactly when one was absorbed during it.
 
 ## Other rules that a user would notice
 - The critical mass is one number at every distance, and it's compared with a body's dust alone.

@@ -97,8 +97,14 @@ spacing rule always holds. The heavier one survives on its own orbit, or the old
 the same, and the other becomes an `absorbed` body that `is_anchored`. Under `:percent` or `:gap`
 spacing, two that have room at first always will. Under the default Hill rule they need more room as
 they grow, so a later seed can bring them to merge. In 2,000 typical Sun systems, anchors at 1 and
-1.5 AU never merged, but those at 5 and 10 AU, where giants form, did in 15%. So check that each is
-still among the `planets` at the end.
+1.5 AU never merged, but those at 5 and 10 AU, where giants form, did in 15%. So with several
+anchors, check the answer of every drop, whether its seed is anchored, ordinary or random.
+
+| A drop's answer | |
+|-|-|
+| `:took_root` | The seed landed on dust, and no anchored body was absorbed |
+| `:anchor_lost` | It took root too, but at least one anchored body was absorbed during the drop, perhaps its own. Each is in a collision whose `during_seed` is this seed |
+| `:no_dust` | Nothing came of it |
 
 ## Moons and rings
 Ask for them after any seed. They use no random numbers, and take no time unless you ask. They're
@@ -222,6 +228,7 @@ These hold for every star, disk and set of rules, after every seed:
   collision. No other seed is either.
 - An anchored seed's planet keeps that seed's number, radius and eccentricity, and no ordinary body
   ever absorbs it. Only another anchored planet that crowds it can. No other planet is anchored.
+- A drop answers `:anchor_lost` exactly when an anchored body was absorbed during it.
 - A random seed is never anchored. It lands inside a ring, and keeps to `max_eccentricity`, as do
   all of `grow`'s planets.
 - `grow` drops as many seeds as the rules say, or none if the disk has no rings. It always comes to

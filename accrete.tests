@@ -149,7 +149,7 @@ test "crowded anchors keep the rules, and no ordinary body absorbs one" (seed: I
   for _ in 0..10 {
     number = system.seeds_dropped
     orbit = Orbit { radius: disk.rings[rng.below(100)].inner, eccentricity: rng.below(300) }
-    if system.drop_seed(orbit, is_anchored: true) is :took_root { homes[number] = orbit }
+    if system.drop_seed(orbit, is_anchored: true) is not :no_dust { homes[number] = orbit }
     for _ in 0..4 { _ = system.drop_random_seed(edit rng) }
     expect_sound(system)
   }

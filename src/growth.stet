@@ -125,6 +125,7 @@ pub fn System.satellites(self) -> List<Satellites> {
 //
 // An anchored seed's planet keeps its number and its orbit through every merger with an ordinary
 // body. But two anchored planets that crowd each other still merge, and only one of them is left.
+// Any seed can bring that about, and its drop then answers `:anchor_lost`.
 pub fn System.drop_seed(edit self, orbit: Orbit, is_anchored: Bool = false) -> Landing {
   claim terminates
   claim @starting_mass == old @starting_mass and @rules == old @rules
@@ -165,7 +166,7 @@ pub fn System.drop_seed(edit self, orbit: Orbit, is_anchored: Bool = false) -> L
   @seeds_dropped += 1
   if not @disk.has_dust_at(orbit.radius) { return :no_dust }
 
-  var body = Planet.from_seed(@star, seed, orbit, is_anchored)
+  var body = Planet.from_seed(@star, seed, orbit, is_anchored), is_anchor_lost = false
   loop {
     invariant @planets.sum(planet => planet.mass()) + body.mass() + @disk.mass() == @starting_mass
     invariant body.gas == 0 or body.dust() > @rules.critical_mass
@@ -197,6 +198,11 @@ pub fn System.drop_seed(edit self, orbit: Orbit, is_anchored: Bool = false) -> L
           + Int(is_anchored and number == seed and path == orbit)
     }
 
+    spec anchors_lost =
+      anchor_count(old @planets) + Int(is_anchored) - anchor_count(@planets) - Int(body.is_anchored)
+
+    invariant anchors_lost >= 0 and is_anchor_lost == (anchors_lost > 0)
+
     invariant if (old self).keeps_max_eccentricity()
         and orbit.eccentricity <= @rules.max_eccentricity {
       body.orbit.eccentricity <= @rules.max_eccentricity
@@ -207,12 +213,13 @@ pub fn System.drop_seed(edit self, orbit: Orbit, is_anchored: Bool = false) -> L
 
     body.sweep(edit @disk, @rules.critical_mass)
     at = nearest_crowding(@planets, body, @rules.spacing, @star.mass) else break
+    if body.is_anchored and @planets[at].is_anchored { is_anchor_lost = true }
     body = merge(body, @planets.remove(at), seed)
   }
 
   place = @planets.find_where(planet => planet.orbit.radius > body.orbit.radius) else @planets.size
   @planets.insert(place, body)
-  :took_root
+  if is_anchor_lost { :anchor_lost } else { :took_root }
 }
 
 // Drops a seed at a random place in a random ring, whether or not that ring still has dust. Rounder
@@ -220,6 +227,7 @@ pub fn System.drop_seed(edit self, orbit: Orbit, is_anchored: Bool = false) -> L
 pub fn System.drop_random_seed(edit self, edit rng: Rng) -> Landing {
   claim @seeds_dropped == old @seeds_dropped + Int(not @disk.rings.is_empty())
   claim if not @disk.rings.is_empty() { System.drop_seed called }
+  claim (result is :anchor_lost) == (anchor_count(@planets) < anchor_count(old @planets))
   claim before System.drop_seed(system, orbit, is_anchored) {
     not is_anchored
       and orbit.eccentricity <= system.rules.max_eccentricity

@@ -59,7 +59,7 @@ fn grow_anchored(star: Star, take disk: DustDisk) {
   for _ in 0..500_000 {
     seed = system.seeds_dropped
     orbit = Orbit { radius: system.disk.rings[rng.below(system.disk.rings.size)].inner }
-    if system.drop_seed(orbit, is_anchored: true) is :took_root { homes[seed] = orbit }
+    if system.drop_seed(orbit, is_anchored: true) is not :no_dust { homes[seed] = orbit }
     _ = system.drop_random_seed(edit rng)
   }
 

@@ -145,7 +145,8 @@ test "of two anchored planets that crowd each other, the heavier or older stays 
 
   var system = sun_with([ring_at(au, earth), ring_at(1_200_000, dust)])
   anchor(edit system, au, eccentricity: 10)
-  anchor(edit system, 1_200_000, eccentricity: 20)
+  second = Orbit { radius: 1_200_000, eccentricity: 20 }
+  expect system.drop_seed(second, is_anchored: true) == :anchor_lost
   expect outline(system) == [(seed, radius, eccentricity, earth + dust, true)]
   expect only_planet(system).collisions.map(each => (each.absorbed.seed, each.absorbed.is_anchored))
     == [(1 - seed, true)]
@@ -158,7 +159,7 @@ test "under the Hill rule, two anchored planets can outgrow the room between the
   anchor(edit system, 1_300_000)
   expect system.planets.size == 2
 
-  place(edit system, 1_600_000)
+  expect system.drop_seed(Orbit { radius: 1_600_000 }) == :anchor_lost
   expect outline(system) == [(1, 1_300_000, 0, 32 * earth, true)]
   expect only_planet(system).collisions.map(each => (each.survivor.seed, each.absorbed.seed))
     == [(1, 2), (1, 0)]
