@@ -187,3 +187,33 @@ test "a random seed that brings two homes to merge answers that an anchor was lo
   expect system.planets.filter(planet => planet.is_anchored).map(home => home.seed) == [0]
   expect losses == [5]
 }
+
+test "a tiny latecomer can't take the first home, even once it's the heavier" {
+  rings = [ring_at(au, earth), ring_at(1_400_000, earth / 1000), ring_at(1_700_000, 3 * earth)]
+  var system = sun_with(rings)
+  anchor(edit system, au)
+  place(edit system, 1_700_000)
+  expect system.drop_seed(Orbit { radius: 1_400_000 }, is_anchored: true) == :anchor_lost
+  expect outline(system) == [(0, au, 0, 4_001_000, true)]
+
+  last = only_planet(system).collisions.last() else panic("a collision")
+  expect (last.survivor.seed, last.survivor.mass) == (0, earth)
+  expect (last.absorbed.seed, last.absorbed.mass) == (2, 3_001_000)
+}
+
+test "the first home survives a later one that an ordinary seed has made heavier" {
+  rings = [
+    Ring { inner: 990_000, outer: 1_010_000, dust: earth, gas: 0 },
+    Ring { inner: 1_190_000, outer: 1_210_000, dust: 2 * earth, gas: 0 },
+    Ring { inner: 1_390_000, outer: 1_410_000, dust: 10 * earth, gas: 0 },
+  ]
+
+  var system = sun_with(rings, :hill_radii(11))
+  anchor(edit system, au)
+  anchor(edit system, 1_200_000)
+  expect system.planets.size == 2
+
+  expect system.drop_seed(Orbit { radius: 1_400_000 }) == :anchor_lost
+  expect outline(system) == [(0, au, 0, 13 * earth, true)]
+  expect system.drop_seed(Orbit { radius: 1_400_000 }) == :no_dust
+}
