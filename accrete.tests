@@ -140,7 +140,9 @@ test "a home world among random seeds stays where it was put, whenever it's drop
   expect outweighed > 0
 }
 
-test "crowded anchors keep the rules, and no ordinary body absorbs one" (seed: Int) {
+test "crowded anchors keep the rules, the first stays, and no ordinary body absorbs one" (
+  seed: Int,
+) {
   star = Star(1.0, 1.0)
   spacing = each(Spacing.hill_radii(11), Spacing.percent(50), Spacing.gap(au))
   disk = Profile { ..Profile.typical(star), ring_count: 100 }.spread(star)
@@ -152,6 +154,9 @@ test "crowded anchors keep the rules, and no ordinary body absorbs one" (seed: I
     if system.drop_seed(orbit, is_anchored: true) is not :no_dust { homes[number] = orbit }
     for _ in 0..4 { _ = system.drop_random_seed(edit rng) }
     expect_sound(system)
+    if homes.keys().min() is some(first) {
+      expect system.planets.any(world => world.seed == first and world.orbit == homes.get(first))
+    }
   }
 
   for world in system.planets {

@@ -154,6 +154,15 @@ pub fn System.drop_seed(edit self, orbit: Orbit, is_anchored: Bool = false) -> L
       )
   }
 
+  // The first anchored seed that takes root keeps its number and its orbit for good.
+  claim if anchor_count(old @planets) == 0 and is_anchored and result is not :no_dust {
+    is_first_anchor(@planets, old @seeds_dropped, orbit)
+  }
+
+  claim every number: Int, path: Orbit {
+    if is_first_anchor(old @planets, number, path) { is_first_anchor(@planets, number, path) }
+  }
+
   // The caller is told exactly when it has fewer anchored planets than it would expect.
   claim (result is :anchor_lost)
     == (anchor_count(@planets)
@@ -306,6 +315,17 @@ spec fn were_all_crowded(collisions: [Collision], spacing: Spacing, star_mass: I
 
 spec fn only_anchors_absorbed_anchors(collisions: [Collision]) -> Bool {
   every each in collisions { each.survivor.is_anchored or not each.absorbed.is_anchored }
+}
+
+// This seed has an anchored planet on this orbit, and every other anchored planet is younger.
+spec fn is_first_anchor(planets: [Planet], seed: Int, orbit: Orbit) -> Bool {
+  planets.any(planet => planet.is_anchored and planet.seed == seed)
+    and every planet in planets { yields_to_anchor(planet, seed, orbit) }
+}
+
+// The planet is ordinary, or is younger than this seed, or is this seed on this orbit.
+spec fn yields_to_anchor(planet: Planet, seed: Int, orbit: Orbit) -> Bool {
+  not planet.is_anchored or planet.seed > seed or (planet.seed == seed and planet.orbit == orbit)
 }
 
 spec fn anchor_count(planets: [Planet]) -> Int { planets.count(planet => planet.is_anchored) }

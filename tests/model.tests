@@ -137,7 +137,10 @@ fn hill_root(masses: i128, star_mass: i128) -> i128 {
 }
 
 fn Model.collide(edit self, a: World, b: World, during_seed: Int) -> World {
-  by_rank = [a, b].sorted_by(world => (not world.is_anchored, -world.mass(), world.seed))
+  by_rank = [a, b].sorted_by(world => {
+    if world.is_anchored { (0, 0, world.seed) } else { (1, -world.mass(), world.seed) }
+  })
+
   (survivor, absorbed) = (by_rank[0], by_rank[1])
   @log.push(Collision { during_seed, survivor: survivor.snapshot(), absorbed: absorbed.snapshot() })
 
