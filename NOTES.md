@@ -1,13 +1,7 @@
 # Notes
 
 ## Open questions
-- What should happen when two anchored planets crowd each other? The ticket says that each keeps its
-  place for good, but rule 3 says that both can't stay, and SPEC.md promises that too. Here rule 3
-  wins. They merge, the heavier survives (or the older, if they weigh the same), and it stays on its
-  own orbit. So one player's home world can absorb another's. Refusing the second seed wouldn't be
-  enough: under the Hill rule, two that had room at first can outgrow it many seeds later. Anchors
-  at 5 and 10 AU do in about 15% of default Sun systems. Letting the older always survive would be a
-  small change, but keeping both means giving up rule 3.
+None.
 
 ## Rules that must always hold
 1. No mass appears or vanishes. After every seed, the planets and the remaining rings add up to the
@@ -24,9 +18,10 @@
    meet another moon, a planetary ring, another planet or a belt.
 10. Moons change no planet, belt or collision, and cost no time in a game that never asks for them.
 11. No ordinary body ever moves or absorbs an anchored planet. It keeps its seed's number, radius
-    and eccentricity, unless it and another anchored planet break rule 3.
+    and eccentricity, unless it and an older anchored planet break rule 3.
 12. Anchors change nothing, and cost no time, in a system that has no anchored seed.
 13. A drop answers that an anchor was lost exactly when one was absorbed during it.
+14. The first anchored seed that takes root keeps its number and orbit for good.
 
 ## Other rules that a user would notice
 - The critical mass is one number at every distance, and it's compared with a body's dust alone.
@@ -41,7 +36,7 @@
 - Any placed seed can be anchored, and a random one never is. An anchored seed that lands where
   there's no dust comes to nothing, and doesn't anchor a planet that's already there.
 - In a merger an anchored body survives an ordinary one, gains all that it had, and sweeps again
-  from its own orbit. Between two of a kind the heavier keeps its seed number, or the older one if
+  from its own orbit. Of two ordinary bodies the heavier keeps its seed number, or the older one if
   they weigh the same. If two crowding planets are equally near, the inner one is merged first.
 - A body that can't hold all the gas in reach takes the innermost first. Gas that's left stays in
   the rings, and isn't part of any belt.

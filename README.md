@@ -93,18 +93,24 @@ radius and eccentricity, and absorbs any ordinary body that crowds it, however h
 world can still grow, and change its kind.
 
 You can anchor several, but **two anchored planets that crowd each other still merge**, since the
-spacing rule always holds. The heavier one survives on its own orbit, or the older one if they weigh
-the same, and the other becomes an `absorbed` body that `is_anchored`. Under `:percent` or `:gap`
-spacing, two that have room at first always will. Under the default Hill rule they need more room as
-they grow, so a later seed can bring them to merge. In 2,000 typical Sun systems, anchors at 1 and
-1.5 AU never merged, but those at 5 and 10 AU, where giants form, did in 15%. So with several
-anchors, check the answer of every drop, whether its seed is anchored, ordinary or random.
+spacing rule always holds. The older seed survives on its own orbit, whatever they weigh, and the
+other becomes an `absorbed` body that `is_anchored`. So the first anchored seed that takes root
+keeps its place for good.
+
+Under `:percent` or `:gap` spacing, two that have room at first always will. Under the default Hill
+rule they need more room as they grow, so a later seed can bring them to merge. In 2,000 typical Sun
+systems, anchors at 1 and 1.5 AU never merged, but those at 1 and 1.2 AU did in 5%, and those at 5
+and 10 AU, where giants form, in 15%. So with several anchors, check the answer of every drop,
+whether its seed is anchored, ordinary or random.
 
 | A drop's answer | |
 |-|-|
 | `:took_root` | The seed landed on dust, and no anchored body was absorbed |
 | `:anchor_lost` | It took root too, but at least one anchored body was absorbed during the drop, perhaps its own. Each is in a collision whose `during_seed` is this seed |
 | `:no_dust` | Nothing came of it |
+
+A real system may need closer spacing. By default, Jupiter absorbs Saturn, but `:hill_radii(7)`
+keeps both.
 
 ## Moons and rings
 Ask for them after any seed. They use no random numbers, and take no time unless you ask. They're
@@ -228,6 +234,8 @@ These hold for every star, disk and set of rules, after every seed:
   collision. No other seed is either.
 - An anchored seed's planet keeps that seed's number, radius and eccentricity, and no ordinary body
   ever absorbs it. Only another anchored planet that crowds it can. No other planet is anchored.
+- The first anchored seed that takes root keeps its number and orbit for good. Whenever two anchored
+  planets merge, the older survives.
 - A drop answers `:anchor_lost` exactly when an anchored body was absorbed during it.
 - A random seed is never anchored. It lands inside a ring, and keeps to `max_eccentricity`, as do
   all of `grow`'s planets.

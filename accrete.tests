@@ -64,10 +64,10 @@ fn expect_whole_history(world: Planet) {
       expect body.mass >= (masses.get(body.seed) else 1)
     }
 
-    if collision.survivor.is_anchored == collision.absorbed.is_anchored {
+    if collision.absorbed.is_anchored {
+      expect collision.survivor.is_anchored and collision.survivor.seed < collision.absorbed.seed
+    } else if not collision.survivor.is_anchored {
       expect collision.survivor.mass >= collision.absorbed.mass
-    } else {
-      expect collision.survivor.is_anchored
     }
 
     absorbed.add(collision.absorbed.seed)

@@ -49,7 +49,7 @@ pub type System {
   claim every planet in @planets {
     were_all_crowded(planet.collisions, @rules.spacing, @star.mass)
   }
-  claim every planet in @planets { only_anchors_absorbed_anchors(planet.collisions) }
+  claim every planet in @planets { only_older_anchors_absorbed_anchors(planet.collisions) }
   // No seed is named twice, or before it's dropped. `drop_seed` claims that none is lost.
   claim every seed: Int {
     times_named(@planets, seed) <= Int(0 <= seed < @seeds_dropped)
@@ -124,7 +124,7 @@ pub fn System.satellites(self) -> List<Satellites> {
 // that crowds it, and does both again from its new orbit until it has room.
 //
 // An anchored seed's planet keeps its number and its orbit through every merger with an ordinary
-// body. But two anchored planets that crowd each other still merge, and only one of them is left.
+// body. But two anchored planets that crowd each other still merge, and only the older is left.
 // Any seed can bring that about, and its drop then answers `:anchor_lost`.
 pub fn System.drop_seed(edit self, orbit: Orbit, is_anchored: Bool = false) -> Landing {
   claim terminates
@@ -199,12 +199,22 @@ pub fn System.drop_seed(edit self, orbit: Orbit, is_anchored: Bool = false) -> L
         == times_named(old @planets, number) + Int(number == seed)
     }
 
-    invariant every planet in @planets { only_anchors_absorbed_anchors(planet.collisions) }
-    invariant only_anchors_absorbed_anchors(body.collisions)
+    invariant every planet in @planets { only_older_anchors_absorbed_anchors(planet.collisions) }
+    invariant only_older_anchors_absorbed_anchors(body.collisions)
     invariant every number: Int, path: Orbit {
       times_anchored(@planets, number, path) + body.times_anchored(number, path)
         == times_anchored(old @planets, number, path)
           + Int(is_anchored and number == seed and path == orbit)
+    }
+
+    invariant if anchor_count(old @planets) == 0 and is_anchored {
+      is_first_anchor(@planets + [body], seed, orbit)
+    }
+
+    invariant every number: Int, path: Orbit {
+      if is_first_anchor(old @planets, number, path) {
+        is_first_anchor(@planets + [body], number, path)
+      }
     }
 
     spec anchors_lost =
@@ -313,8 +323,12 @@ spec fn were_all_crowded(collisions: [Collision], spacing: Spacing, star_mass: I
   }
 }
 
-spec fn only_anchors_absorbed_anchors(collisions: [Collision]) -> Bool {
-  every each in collisions { each.survivor.is_anchored or not each.absorbed.is_anchored }
+spec fn only_older_anchors_absorbed_anchors(collisions: [Collision]) -> Bool {
+  every each in collisions {
+    if each.absorbed.is_anchored {
+      each.survivor.is_anchored and each.survivor.seed <= each.absorbed.seed
+    }
+  }
 }
 
 // This seed has an anchored planet on this orbit, and every other anchored planet is younger.

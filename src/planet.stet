@@ -25,7 +25,7 @@ pub type Planet {
   // Which seed this grew from, counting from 0 in the order that they were dropped.
   pub readonly seed: Int,
   pub readonly orbit: Orbit,
-  // An anchored planet never leaves its seed's orbit, and only another anchored one can absorb it.
+  // An anchored planet never leaves its seed's orbit, and only an older anchored one can absorb it.
   pub readonly is_anchored: Bool = false,
   pub readonly rock: Mass = 0,
   pub readonly ice: Mass = 0,
@@ -231,8 +231,8 @@ spec fn Body.is_anchored_as(self, seed: Int, orbit: Orbit) -> Bool {
   @is_anchored and @seed == seed and @orbit == orbit
 }
 
-// Joins two planets. An anchored one survives an ordinary one, and stays on its orbit. Between two
-// of a kind the heavier survives, or the older if they weigh the same.
+// Joins two planets. An anchored one survives an ordinary one or a younger anchored one, and stays
+// on its orbit. Of two ordinary ones the heavier survives, or the older if they weigh the same.
 internal fn merge(take a: Planet, take b: Planet, during_seed: Int) -> Planet {
   proved require 0 < a.mass() + b.mass() <= max_mass
   claim result.rock == old a.rock + old b.rock and result.ice == old a.ice + old b.ice
@@ -255,9 +255,8 @@ internal fn merge(take a: Planet, take b: Planet, during_seed: Int) -> Planet {
   claim (latest.survivor, latest.absorbed) == ((old a).body(), (old b).body())
     or (latest.survivor, latest.absorbed) == ((old b).body(), (old a).body())
   claim latest.survivor.is_anchored == (old a.is_anchored or old b.is_anchored)
-  claim if latest.survivor.is_anchored == latest.absorbed.is_anchored {
-    latest.survivor.mass >= latest.absorbed.mass
-  }
+  claim if latest.absorbed.is_anchored { latest.survivor.seed <= latest.absorbed.seed }
+  claim if not latest.survivor.is_anchored { latest.survivor.mass >= latest.absorbed.mass }
 
   claim is_permutation(
     result.collisions[..result.collisions.size - 1],
@@ -266,6 +265,8 @@ internal fn merge(take a: Planet, take b: Planet, during_seed: Int) -> Planet {
 
   a_survives = if a.is_anchored != b.is_anchored {
     a.is_anchored
+  } else if a.is_anchored {
+    a.seed < b.seed
   } else {
     a.mass() > b.mass() or (a.mass() == b.mass() and a.seed < b.seed)
   }

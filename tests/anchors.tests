@@ -1,7 +1,7 @@
 // Worked examples of anchored home worlds, as a game sees them.
 import accrete {
-  Belt, Body, Collision, Distance, DustDisk, Eccentricity, Mass, Orbit, Planet, Profile, Ring,
-  Rules, Spacing, Star, System, au, earth,
+  Belt, Body, Collision, Distance, DustDisk, Eccentricity, Landing, Mass, Orbit, Planet, Profile,
+  Ring, Rules, Spacing, Star, System, au, earth,
 }
 import random
 
@@ -138,18 +138,16 @@ test "an anchored planet gains the history of what it absorbs" {
     == [(0, 1), (2, 0)]
 }
 
-// The spacing rule outranks an anchor. NOTES.md has the question.
-test "of two anchored planets that crowd each other, the heavier or older stays where it is" {
-  (dust, seed, radius, eccentricity) =
-    each((earth - 1, 0, au, 10), (earth, 0, au, 10), (earth + 1, 1, 1_200_000, 20))
-
+// The spacing rule outranks an anchor.
+test "of two anchored planets that crowd each other, the older stays, whatever they weigh" {
+  dust = each(earth - 1, earth, earth + 1)
   var system = sun_with([ring_at(au, earth), ring_at(1_200_000, dust)])
   anchor(edit system, au, eccentricity: 10)
   second = Orbit { radius: 1_200_000, eccentricity: 20 }
   expect system.drop_seed(second, is_anchored: true) == :anchor_lost
-  expect outline(system) == [(seed, radius, eccentricity, earth + dust, true)]
+  expect outline(system) == [(0, au, 10, earth + dust, true)]
   expect only_planet(system).collisions.map(each => (each.absorbed.seed, each.absorbed.is_anchored))
-    == [(1 - seed, true)]
+    == [(1, true)]
 }
 
 test "under the Hill rule, two anchored planets can outgrow the room between them" {
@@ -160,9 +158,9 @@ test "under the Hill rule, two anchored planets can outgrow the room between the
   expect system.planets.size == 2
 
   expect system.drop_seed(Orbit { radius: 1_600_000 }) == :anchor_lost
-  expect outline(system) == [(1, 1_300_000, 0, 32 * earth, true)]
+  expect outline(system) == [(0, au, 0, 32 * earth, true)]
   expect only_planet(system).collisions.map(each => (each.survivor.seed, each.absorbed.seed))
-    == [(1, 2), (1, 0)]
+    == [(1, 2), (0, 1)]
 }
 
 test "a seed that crowds a home answers that an anchor was lost, but only if it was anchored" {
@@ -216,4 +214,15 @@ test "the first home survives a later one that an ordinary seed has made heavier
   expect system.drop_seed(Orbit { radius: 1_400_000 }) == :anchor_lost
   expect outline(system) == [(0, au, 0, 13 * earth, true)]
   expect system.drop_seed(Orbit { radius: 1_400_000 }) == :no_dust
+}
+
+test "by default Jupiter absorbs Saturn, and closer spacing keeps both" {
+  (spacing, landing, count) =
+    each((Rules {}.spacing, Landing.anchor_lost, 1), (Spacing.hill_radii(7), Landing.took_root, 2))
+
+  var system = sun_with([ring_at(5_203_000, 318 * earth), ring_at(9_537_000, 95 * earth)], spacing)
+  anchor(edit system, 5_203_000, eccentricity: 48)
+  saturn = Orbit { radius: 9_537_000, eccentricity: 54 }
+  expect system.drop_seed(saturn, is_anchored: true) == landing
+  expect system.planets.size == count and system.planets[0].seed == 0
 }
