@@ -70,6 +70,20 @@ test "a typical disk's distances go with the star's mass, and its masses with th
     == Profile { inner, outer, dust, gas, falloff: 1.8, ring_count: 1000 }
 }
 
+test "a dim star's typical disk starts nearer, but a dark star's doesn't" {
+  (suns, brightness, inner, outer) = each(
+    (0.09, 0.00055, 17_589, 4_050_000),
+    (0.08, 0.0003, 12_990, 3_600_000),
+    (1.0, 1.0, 300_000, 45 * au),
+    (0.8, 0.4, 240_000, 36 * au),
+    (1.0, 0.0, 300_000, 45 * au),
+    (1.0, 1e-20, 1, 45 * au),
+  )
+
+  profile = Profile.typical(Star(suns, brightness))
+  expect (profile.inner, profile.outer) == (inner, outer)
+}
+
 test "any finite falloff spreads the heaviest disk, however wide or narrow" (falloff: F64) {
   if not falloff.is_finite() { return }
   (inner, outer) = each((1, 101), (1, max_distance), (max_distance - 100, max_distance))

@@ -226,3 +226,10 @@ test "by default Jupiter absorbs Saturn, and closer spacing keeps both" {
   expect system.drop_seed(saturn, is_anchored: true) == landing
   expect system.planets.size == count and system.planets[0].seed == 0
 }
+
+test "a red dwarf's typical disk has dust for a home at the Earth's warmth" {
+  star = Star(0.09, 0.00055)
+  var system = System(star, Profile.typical(star).spread(star))
+  anchor(edit system, 23_452)
+  expect (only_planet(system).climate(), only_planet(system).kind()) == (:temperate, :rocky)
+}
