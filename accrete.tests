@@ -199,6 +199,20 @@ test "the defaults give varied systems, around small and large stars" {
   expect Set.of(planets.map(world => world.kind())).size >= 4
 }
 
+// The brightness is drawn apart from the mass, and both are spread over their orders of magnitude.
+test "no shining star's typical disk starts beyond a temperate orbit" (seed: Int) {
+  var rng = random.new(seed)
+  star = Star(10.0.pow(rng.float() * 6.0 - 3.0), 10.0.pow(rng.float() * 20.0 - 14.0))
+  profile = Profile.typical(star)
+  expect profile.inner == 1 or star.temperature_at(profile.inner - 1) > 320.0
+
+  // So a home at the Earth's warmth finds dust, unless that's beyond the disk.
+  radius = (F64(au) * star.brightness.sqrt()).ceil().to_int() else panic("a finite distance")
+  var system = System(star, profile.spread(star))
+  expect system.drop_seed(Orbit { radius }, is_anchored: true)
+    == if radius < profile.outer { :took_root } else { :no_dust }
+}
+
 test "the default rules are the ones that README.md lists" {
   expect Rules {} == Rules {
     spacing: :hill_radii(11),
