@@ -50,7 +50,9 @@ None.
 - A profile's rings widen by a steady factor. It has 1,000 of them and a falloff of 1.8, unless the
   caller says otherwise.
 - The Sun's typical disk runs from 0.3 to 45 AU, with 55 Earths of dust and 2,000 of gas. For other
-  stars the distances go with the star's mass, and the masses with its cube root.
+  stars the distances go with the star's mass, and the masses with its cube root. The inner edge is
+  brought in to 0.75 AU times the square root of the brightness if that's nearer, unless the
+  brightness is 0. It's rounded to the nearest unit, and is at least one.
 - A gas giant has more gas than dust. Otherwise a planet that's at least 5% gas is an ice giant if
   at least a quarter of its dust is ice, and a gas dwarf if not. Of the rest, one under 0.05 Earths
   is a dwarf, and the others are icy or rocky by the same quarter.

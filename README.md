@@ -34,6 +34,11 @@ such as an inner edge of 0, causes a panic, so check one from outside with `Dist
 `Mass.of(n)` and the like. `Star`, `spread` and `DustDisk` fail with a reason if their input is
 impossible in any other way.
 
+A typical disk's distances go with the star's mass, and the Sun's runs from 0.3 to 45 AU. But it
+starts at 0.75 AU times the square root of the brightness if that's nearer, so that a dim star has
+dust in its temperate orbits. That doesn't apply to a star of brightness 0. The outer edge and the
+masses ignore brightness, so a very bright star's temperate orbits can lie beyond its disk.
+
 There are two demos:
 
     stet run demo/main.stet -- 7                 # one system as a table, with a history and moons
@@ -278,5 +283,6 @@ and a wrong one would panic. The package has no other panic.
 - That a reach never shrinks as the body grows.
 - How likely each ring, radius and eccentricity is, and which random numbers are drawn for them.
 - Where a profile's rings meet, how it shares its mass among them, and a typical disk's numbers.
+  Also that a shining star has no temperate orbit nearer than its typical disk.
 - Years and temperatures, against real planets, and kinds and climates on both sides of each edge.
 - That other random numbers grow other systems, and that the defaults give varied ones.

@@ -235,7 +235,10 @@ test "a planet beyond the frost line is icy, however thinly its dust was spread"
 
 test "a planet's farthest point is inside the next one's nearest, even if they all but touch" {
   // With 60,590, one orbit goes out to 32,907.05 units, and the next comes in to 32,907.6.
-  planets = grown(Star(0.09, 0.00055), each(60_590, 1637)).planets
+  star = Star(0.09, 0.00055)
+  disk = Profile { ..Profile.typical(star), inner: 27_000 }.spread(star)
+  var rng = random.new(each(60_590, 1637))
+  planets = grow(star, disk, edit rng).planets
   for at in 1..planets.size {
     expect planets[at - 1].orbit.farthest() < planets[at].orbit.nearest()
   }

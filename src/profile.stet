@@ -40,15 +40,22 @@ pub fn Profile.typical(star: Star) -> Profile {
   claim never panics except [cube_root]
 
   mass_factor = cube_root(star.suns())
-
-  // The smallest stars would otherwise leave no room for the rings.
-  inner = max(scaled(au * 3 / 10, star.suns()), 1)
   Profile {
-    inner,
+    inner: typical_inner_edge(star),
+    // The smallest stars would otherwise leave no room for the rings.
     outer: max(scaled(45 * au, star.suns()), 2 * default_ring_count),
     dust: scaled(55 * earth, mass_factor),
     gas: scaled(2000 * earth, mass_factor),
   }
+}
+
+// A dim star's disk starts nearer than its mass would say, so that it takes in the temperate
+// orbits, which start at 0.756 AU times the square root of the brightness. A dark star has none.
+fn typical_inner_edge(star: Star) -> Distance {
+  by_mass = scaled(au * 3 / 10, star.suns())
+  light = star.brightness.sqrt()
+  is_dim = star.brightness > 0.0 and F64(au * 3 / 4) * light < F64(by_mass)
+  max(if is_dim { scaled(au * 3 / 4, light) } else { by_mass }, 1)
 }
 
 // The result is small enough to be either a mass or a distance.

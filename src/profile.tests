@@ -66,7 +66,8 @@ test "a typical disk's distances go with the star's mass, and its masses with th
     (8.0, 2_400_000, 360 * au, 110 * earth, 4000 * earth),
   )
 
-  expect Profile.typical(Star(suns, 1.0))
+  // The star is bright enough that its light doesn't bring the inner edge in.
+  expect Profile.typical(Star(suns, 100.0))
     == Profile { inner, outer, dust, gas, falloff: 1.8, ring_count: 1000 }
 }
 
