@@ -233,6 +233,34 @@ test "a planet beyond the frost line is icy, however thinly its dust was spread"
     == [(:icy, earth / 20, earth / 20)]
 }
 
+// The planet that one seed makes of these rings.
+fn swept(star: Star, rings: [Ring], radius: Distance) -> Planet {
+  var system = System(star, DustDisk(rings))
+  expect system.drop_seed(Orbit { radius }) == :took_root
+  system.planets[0]
+}
+
+fn dust_ring(inner: Distance, outer: Distance, dust: Mass = earth) -> Ring {
+  Ring { inner, outer, dust, gas: 0 }
+}
+
+test "a wide ring that's mostly beyond the frost line makes an icy planet" {
+  world = swept(Star(1.0, 1.0), [dust_ring(2 * au, 40 * au)], 30 * au)
+  expect (world.kind(), world.rock, world.ice) == (:icy, 509_211, 490_789)
+}
+
+test "a ring is shared at the frost line rounded up to a whole unit" {
+  // The line is at 63,320.6.
+  world = swept(Star(0.09, 0.00055), [dust_ring(63_000, 64_000)], 63_000)
+  expect (world.rock, world.ice) == (660_500, 339_500)
+}
+
+test "rings that meet on the frost line aren't shared" {
+  rings = [dust_ring(2_600_000, 2_700_000), dust_ring(2_700_000, 2_800_000)]
+  world = swept(Star(1.0, 1.0), rings, 2_700_000)
+  expect (world.rock, world.ice) == (1_500_000, 500_000)
+}
+
 test "a planet's farthest point is inside the next one's nearest, even if they all but touch" {
   // With 60,590, one orbit goes out to 32,907.05 units, and the next comes in to 32,907.6.
   star = Star(0.09, 0.00055)
