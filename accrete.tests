@@ -234,9 +234,9 @@ test "a planet beyond the frost line is icy, however thinly its dust was spread"
 }
 
 // The planet that one seed makes of these rings.
-fn swept(star: Star, rings: [Ring], radius: Distance) -> Planet {
+fn swept(star: Star, rings: [Ring], orbit: Orbit) -> Planet {
   var system = System(star, DustDisk(rings))
-  expect system.drop_seed(Orbit { radius }) == :took_root
+  expect system.drop_seed(orbit) == :took_root
   system.planets[0]
 }
 
@@ -245,20 +245,36 @@ fn dust_ring(inner: Distance, outer: Distance, dust: Mass = earth) -> Ring {
 }
 
 test "a wide ring that's mostly beyond the frost line makes an icy planet" {
-  world = swept(Star(1.0, 1.0), [dust_ring(2 * au, 40 * au)], 30 * au)
+  world = swept(Star(1.0, 1.0), [dust_ring(2 * au, 40 * au)], Orbit { radius: 30 * au })
   expect (world.kind(), world.rock, world.ice) == (:icy, 509_211, 490_789)
 }
 
 test "a ring is shared at the frost line rounded up to a whole unit" {
   // The line is at 63,320.6.
-  world = swept(Star(0.09, 0.00055), [dust_ring(63_000, 64_000)], 63_000)
+  world = swept(Star(0.09, 0.00055), [dust_ring(63_000, 64_000)], Orbit { radius: 63_000 })
   expect (world.rock, world.ice) == (660_500, 339_500)
 }
 
 test "rings that meet on the frost line aren't shared" {
   rings = [dust_ring(2_600_000, 2_700_000), dust_ring(2_700_000, 2_800_000)]
-  world = swept(Star(1.0, 1.0), rings, 2_700_000)
+  world = swept(Star(1.0, 1.0), rings, Orbit { radius: 2_700_000 })
   expect (world.rock, world.ice) == (1_500_000, 500_000)
+}
+
+// A ring that's one unit wide can't cross the line, so those say what a wide one should give.
+test "cutting a ring into narrow ones changes neither rock nor ice" (seed: Int) {
+  var rng = random.new(seed)
+  star = Star(1.0, rng.float() * 2e-7)
+  inner = rng.between(500, 1000)
+  width = rng.between(1, 200)
+  density = rng.between(1, 10.pow(rng.below(13)))
+
+  // This orbit's reach takes in every ring at once.
+  orbit = Orbit { radius: inner, eccentricity: 400 }
+  narrow = List.filled_by(width, at => dust_ring(inner + at, inner + at + 1, density))
+  whole = swept(star, [dust_ring(inner, inner + width, density * width)], orbit)
+  cut = swept(star, narrow, orbit)
+  expect (whole.rock, whole.ice) == (cut.rock, cut.ice)
 }
 
 test "a planet's farthest point is inside the next one's nearest, even if they all but touch" {

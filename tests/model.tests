@@ -80,7 +80,11 @@ fn Model.sweep(edit self, edit world: World) {
 }
 
 fn Model.cold_dust(self) -> Int {
-  @rings.filter(ring => F64(ring.inner) >= 2.7e6 * @star.brightness.sqrt()).sum(ring => ring.dust)
+  line = (2.7e6 * @star.brightness.sqrt()).ceil().to_int() else panic("a frost line that fits")
+  @rings.sum(ring => {
+    width_beyond = max(ring.outer, line) - max(ring.inner, line)
+    Int(i128(ring.dust) * width_beyond / (ring.outer - ring.inner))
+  })
 }
 
 // Makes one pass over the rings, and says whether the world gained anything.
