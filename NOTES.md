@@ -43,8 +43,10 @@ None.
 - An orbit's `nearest()` is rounded up to a whole unit, and its `farthest()` is rounded down.
 - The Hill rule is worked out to seven decimal places, and a pair that's in doubt is merged.
 - The frost line is at 2.7 AU times the square root of the star's brightness. A profile gives twice
-  the dust to the rings that start at or beyond it, and half the dust that a sweep gathers from
-  them is ice. An odd unit is rock.
+  the dust to the rings that start at or beyond it.
+- Half the dust that a sweep gathers from beyond the frost line is ice, and an odd unit is rock.
+  With the line rounded up to a whole unit, a ring's dust beyond it is its dust, times its width
+  beyond the line, over its whole width, rounded down.
 - Dust comes in whole units, so where a profile's rings would get less than one each, some get none.
   That part of the disk then shows as many small belts, even before a seed is dropped.
 - A profile's rings widen by a steady factor. It has 1,000 of them and a falloff of 1.8, unless the

@@ -222,8 +222,8 @@ These hold for every star, disk and set of rules, after every seed:
   least x² Earths of gas, or there's none left in its reach. A sweep never fills it more than a unit
   past x².
 - No ring ever gains dust or gas.
-- Half the dust that a sweep takes from rings that start at or beyond the frost line is ice. All
-  other dust is rock, even in a wide ring that lies mostly beyond the line.
+- Half the dust that a sweep takes from beyond the frost line is ice, and all other dust is rock. A
+  ring that crosses the line is shared by its width, and the part beyond is rounded down.
 - The radii of any two planets' orbits differ by at least what the spacing rule says. Eccentric
   orbits can pass much closer than that, but never touch or cross: a planet's `farthest()` is always
   less than the next one's `nearest()`.
@@ -273,10 +273,11 @@ and a wrong one would panic. The package has no other panic.
 - In `spread`, that `pow` gives each ring a relative density from 0 to 1, and the densest ring 1.
 
 ## What's only tested
-- How far a body reaches, where the frost line is, which rings in reach give up their gas, which
-  crowding planet a body merges with first, where an ordinary one ends up, and the rest of what each
-  collision records. These are compared with a plain model after every seed, under all three spacing
-  rules, for placed seeds, anchored ones and random ones.
+- How far a body reaches, where the frost line is and that it's rounded up to a whole unit, which
+  rings in reach give up their gas, which crowding planet a body merges with first, where an
+  ordinary one ends up, and the rest of what each collision records. These are compared with a plain
+  model after every seed, under all three spacing rules, for placed seeds, anchored ones and random
+  ones.
 - Which pieces a planet offers and takes, and so how many moons it has and whether it has a ring.
   Also each piece's rock and ice, and each moon's seed and month. These are compared with the same
   model after every seed.

@@ -95,7 +95,7 @@ pub fn DustDisk.belts(self) -> List<Belt> {
 }
 
 // Empties the dust from each ring that the band touches.
-internal fn DustDisk.take_dust(edit self, band: Band, frost_line: F64) -> Haul {
+internal fn DustDisk.take_dust(edit self, band: Band, frost_line: Int) -> Haul {
   claim @dust + result.warm + result.cold == old @dust
   claim dust_beyond(frost_line, @rings) + result.cold == dust_beyond(frost_line, old @rings)
   claim @gas == old @gas
@@ -114,13 +114,23 @@ internal fn DustDisk.take_dust(edit self, band: Band, frost_line: F64) -> Haul {
       @rings[i] == if first <= i < at { Ring { ..ring, dust: 0 } } else { ring }
     }
 
-    dust = @rings[at].dust
-    if F64(@rings[at].inner) >= frost_line { cold += dust } else { warm += dust }
+    beyond = @rings[at].cold_dust(frost_line)
+    cold += beyond
+    warm += @rings[at].dust - beyond
     @rings[at].dust = 0
   }
 
   @dust -= warm + cold
   Haul { warm, cold }
+}
+
+// The part of a ring's dust that counts as beyond the frost line.
+fn Ring.cold_dust(self, frost_line: Int) -> Mass {
+  claim result <= @dust
+
+  if @inner >= frost_line { return @dust }
+  if @outer <= frost_line { return 0 }
+  Int(i128(@dust) * (@outer - frost_line) / (@outer - @inner))
 }
 
 // Takes up to `limit` of gas from the rings that the band touches, from the innermost outward.
@@ -162,9 +172,18 @@ pub spec fn touches(band: Band, ring: Ring) -> Bool {
   ring.inner <= band.outer and band.inner < ring.outer
 }
 
-// The dust of the rings that start at or beyond a distance.
-pub spec fn dust_beyond(distance: F64, rings: [Ring]) -> Int {
-  rings.sum(ring => if F64(ring.inner) >= distance { ring.dust } else { 0 })
+// The dust beyond a distance. Each ring is shared by its width, and its part is rounded down.
+pub spec fn dust_beyond(distance: Int, rings: [Ring]) -> Int {
+  rings.sum(ring => share_beyond(distance, ring))
+}
+
+spec fn share_beyond(distance: Int, ring: Ring) -> Int {
+  width = ring.outer - ring.inner
+  if width <= 0 {
+    0
+  } else {
+    ring.dust * min(max(ring.outer - distance, 0), width) / width
+  }
 }
 
 pub spec fn has_no_gas_in(band: Band, rings: [Ring]) -> Bool {

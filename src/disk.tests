@@ -1,3 +1,5 @@
+import ./units { max_distance }
+
 fn ring(inner: Distance, outer: Distance) -> Ring { Ring { inner, outer, dust: 11, gas: 100 } }
 
 fn four_rings() -> DustDisk {
@@ -21,15 +23,27 @@ test "rings that are empty, overlap or weigh too much are refused" {
 
 test "a band takes the dust of the rings that it touches, and no others" {
   var disk = four_rings()
-  expect disk.take_dust(Band { inner: 20, outer: 30 }, 99.0) == Haul { warm: 22, cold: 0 }
+  expect disk.take_dust(Band { inner: 20, outer: 30 }, 99) == Haul { warm: 22, cold: 0 }
   expect disk.rings.map(each => each.dust) == [11, 0, 0, 11]
-  expect disk.take_dust(Band { inner: 40, outer: 49 }, 99.0) == Haul { warm: 0, cold: 0 }
+  expect disk.take_dust(Band { inner: 40, outer: 49 }, 99) == Haul { warm: 0, cold: 0 }
   expect disk.gas == 400
 }
 
 test "a ring's dust is cold if the ring starts at or beyond the frost line" {
   var disk = four_rings()
-  expect disk.take_dust(Band { inner: 0, outer: 99 }, 30.0) == Haul { warm: 22, cold: 22 }
+  expect disk.take_dust(Band { inner: 0, outer: 99 }, 30) == Haul { warm: 22, cold: 22 }
+}
+
+test "a ring that crosses the frost line is shared by its width, and the cold part rounds down" {
+  (line, warm, cold) = each((21, 13, 31), (25, 17, 27), (29, 21, 23))
+  var disk = four_rings()
+  expect disk.take_dust(Band { inner: 0, outer: 99 }, line) == Haul { warm, cold }
+}
+
+test "the heaviest and widest ring is shared exactly" {
+  var disk = DustDisk([Ring { inner: 1, outer: max_distance, dust: max_mass, gas: 0 }])
+  expect disk.take_dust(Band { inner: 1, outer: 1 }, 2)
+    == Haul { warm: 1001, cold: max_mass - 1001 }
 }
 
 test "gas is taken up to a limit" {
@@ -50,8 +64,8 @@ test "a belt ends at a gap between rings, or at a ring that has only gas" {
   expect disk.belts()
     == [Belt { inner: 10, outer: 40, dust: 33 }, Belt { inner: 50, outer: 60, dust: 11 }]
 
-  _ = disk.take_dust(Band { inner: 25, outer: 25 }, 99.0)
+  _ = disk.take_dust(Band { inner: 25, outer: 25 }, 99)
   expect disk.belts().map(belt => (belt.inner, belt.outer)) == [(10, 20), (30, 40), (50, 60)]
-  _ = disk.take_dust(Band { inner: 0, outer: 99 }, 99.0)
+  _ = disk.take_dust(Band { inner: 0, outer: 99 }, 99)
   expect disk.belts().is_empty()
 }

@@ -138,7 +138,7 @@ internal fn Planet.sweep(edit self, edit disk: DustDisk, critical_mass: Mass) {
   claim @gas == old @gas or @dust() > critical_mass
 
   // Half of what it took from beyond the frost line is ice, however many rings that came from.
-  spec frost_line = (old @star).frost_line()
+  spec frost_line = (old @star).whole_frost_line()
   claim @ice - old @ice
     == (dust_beyond(frost_line, old disk.rings) - dust_beyond(frost_line, disk.rings)) / 2
   claim @ice - old @ice <= @rock - old @rock
@@ -179,7 +179,7 @@ internal fn Planet.sweep(edit self, edit disk: DustDisk, critical_mass: Mass) {
 
     mass_before = @mass()
     band = @reach()
-    haul = disk.take_dust(band, @star.frost_line())
+    haul = disk.take_dust(band, @star.whole_frost_line())
 
     // It's the running total that's halved, so that odd units don't all become rock.
     ice = (cold + haul.cold) / 2 - cold / 2

@@ -1,5 +1,5 @@
 // A star, and what its mass and light mean at a distance from it.
-import ./units { Distance, Mass, au, in_au, max_mass, sun }
+import ./units { Distance, Mass, au, in_au, max_distance, max_mass, sun }
 
 // In the Sun's light, water stays frozen beyond this many AU.
 const solar_frost_line = 2.7
@@ -39,6 +39,12 @@ pub fn Star.suns(self) -> F64 {
 
 // The distance, in whole units, from which dust is partly ice.
 pub fn Star.frost_line(self) -> F64 { solar_frost_line * F64(au) * @brightness.sqrt() }
+
+// The frost line, rounded up to a whole unit. No ring ends past max_distance, so a line that's
+// farther out is given as that.
+internal fn Star.whole_frost_line(self) -> Int {
+  @frost_line().ceil().to_int_clamped(0, max_distance)
+}
 
 // How many Earth years an orbit of this radius takes.
 pub fn Star.year_at(self, radius: Distance) -> F64 { orbital_years(radius, @mass) }

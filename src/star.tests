@@ -22,6 +22,13 @@ test "four times the light moves the frost line twice as far out" {
   expect Star(1.0, 0.0).frost_line() == 0.0
 }
 
+test "the whole frost line is rounded up, and no ring reaches past a blinding star's" {
+  (brightness, line) =
+    each((0.0, 0), (1e-20, 1), (0.00055, 63_321), (1.0, 2_700_000), (1e308, max_distance))
+
+  expect Star(1.0, brightness).whole_frost_line() == line
+}
+
 test "impossible stars are refused" {
   expect Star(each(0.0, -1.0, 1e-13, 3004.0, F64.nan(), F64.infinity()), 1.0) fails :bad_mass(_)
   expect Star(1.0, each(-0.1, F64.nan(), F64.infinity())) fails :bad_brightness(_)
