@@ -27,7 +27,8 @@ None.
 - The critical mass is one number at every distance, and it's compared with a body's dust alone.
 - There are three spacing rules, and all are measured between radii. So two eccentric orbits can
   pass far closer than the rule's distance.
-- A list of rings is trusted, so nothing limits the time that a sweep of it takes.
+- Stars, profiles, lists of rings, and counts of rings and seeds are trusted, so nothing limits the
+  time or memory that they take.
 - A ring is swept whole, so a few wide rings give a few large planets.
 - A random seed is equally likely to land in each ring, whatever its width or dust, and then
   anywhere across it. Its eccentricity is the lesser of two even draws up to `max_eccentricity`.

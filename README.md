@@ -32,7 +32,7 @@ Write them as `5 * earth` or `au / 4`. A disk or a star can weigh up to a billio
 disk can reach a million AU. A distance is at least one unit. A number that doesn't fit its field,
 such as an inner edge of 0, causes a panic, so check one from outside with `Distance.of(n)`,
 `Mass.of(n)` and the like. `Star`, `spread` and `DustDisk` fail with a reason if their input is
-impossible in any other way.
+impossible in any other way. None of those checks limits [time or memory](#whats-trusted).
 
 A typical disk's distances go with the star's mass, and the Sun's runs from 0.3 to 45 AU. But it
 starts at 0.75 AU times the square root of the brightness if that's nearer, so that a dim star has
@@ -199,9 +199,17 @@ fn main() {
 | `seeds` | 80 | How many seeds `grow` drops. Fewer leave more belts |
 | `max_eccentricity` | 350 | The most eccentric that a random seed can be, in thousandths |
 
-A list of rings is trusted, so don't take one from someone hostile. A sweep looks at every ring in
-reach on each pass. If rings are laid out to be reached one at a time, the time goes with the square
-of their number: about a second for 40,000, and most of a minute for 160,000.
+## What's trusted
+**Stars, profiles, lists of rings, and counts of rings and seeds are all trusted,** so don't take
+them from someone hostile. `Distance.of`, `RingCount.of` and the other checks only refuse what's
+impossible, and don't limit time or memory.
+- A sweep looks at every ring in reach on each pass. If rings are reached one at a time, the time
+  goes with the square of their number: about a second for a list of 40,000, and most of a minute
+  for 160,000.
+- A profile can be as bad. Take `Star(0.000003, 1.0)`, and a profile from 1 to 100 AU with
+  98,171,000 Earths of dust, no gas, a falloff of -2.1 and a million rings. One seed at 1,000,010
+  units can take over 20 seconds.
+- Every ring takes memory, and `grow` drops every seed even when no dust is left.
 
 ## How a seed grows
 1. A seed has no mass. If it lands where there's no dust, nothing comes of it.
