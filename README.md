@@ -39,11 +39,12 @@ starts at 0.75 AU times the square root of the brightness if that's nearer, so t
 dust in its temperate orbits. That doesn't apply to a star of brightness 0. The outer edge and the
 masses ignore brightness, so a very bright star's temperate orbits can lie beyond its disk.
 
-There are two demos:
+There are three demos:
 
     stet run demo/main.stet -- 7                 # one system as a table, with a history and moons
     stet run demo/main.stet -- 2 0.09 0.00055    # the same for a red dwarf
     stet run demo/chart.stet > chart.svg         # a picture of sixteen systems and their moons
+    stet run demo/save.stet                      # a game that's saved, loaded and grown further
 
 ## What you get
 | From a `System` | |
@@ -199,6 +200,77 @@ fn main() {
 | `seeds` | 80 | How many seeds `grow` drops. Fewer leave more belts |
 | `max_eccentricity` | 350 | The most eccentric that a random seed can be, in thousandths |
 
+## Saving a game
+**A `System` can't be stored, or compared with another.** Nor can a `Planet`. But the same inputs
+always grow the same system, so a game keeps these, and regrows it:
+- The two numbers that it gave `Star`, its profile or its first list of rings, and its rules.
+- The seed of its random numbers. Give each system a generator that's used for nothing else.
+- Every drop in order, with the orbit of each placed seed and whether it was anchored.
+
+```stet
+// Saves a system that's partly grown, loads it again, and goes on growing it.
+import games/accrete { Landing, Orbit, Profile, Rules, Star, System, au }
+import json { Json }
+import random { Rng }
+
+type Drop = random | placed(Orbit) | anchored(Orbit)
+
+data Save is Json {
+  suns: F64,
+  brightness: F64,
+  profile: Profile,
+  rules: Rules,
+  rng_seed: Int,
+  drops: List<Drop> = [],
+}
+
+type Game { save: Save, system: System, rng: Rng }
+
+// Regrows the system, which also brings the random numbers back to where they were.
+fn load(save: Save) -> Game {
+  star = Star(save.suns, save.brightness)
+  system = System(star, save.profile.spread(star), save.rules)
+  var game = Game { save: Save { ..save, drops: [] }, system, rng: random.new(save.rng_seed) }
+  for drop in save.drops { _ = game.drop(drop) }
+  game
+}
+
+// Every drop is kept, since even one that finds no dust uses up a seed's number.
+fn Game.drop(edit self, drop: Drop) -> Landing {
+  @save.drops.push(drop)
+  match drop {
+    :random => @system.drop_random_seed(edit @rng)
+    :placed(orbit) => @system.drop_seed(orbit)
+    :anchored(orbit) => @system.drop_seed(orbit, is_anchored: true)
+  }
+}
+
+fn main() {
+  profile = Profile.typical(Star(1.0, 1.0))
+  var game = load(Save { suns: 1.0, brightness: 1.0, profile, rules: Rules {}, rng_seed: 7 })
+  _ = game.drop(:anchored(Orbit { radius: au }))
+  _ = game.drop(:placed(Orbit { radius: 5 * au }))
+  for _ in 0..10 { _ = game.drop(:random) }
+
+  text = json.encode(game.save)  // This is all that has to be stored.
+  var loaded = load(json.decode<Save>(text))
+
+  // Both go on growing, and print the same planets.
+  for _ in 0..70 {
+    _ = game.drop(:random)
+    _ = loaded.drop(:random)
+  }
+
+  for system in [game.system, loaded.system] {
+    Console.print("{system.planets.map(each => (each.seed, each.mass(), each.is_anchored))}")
+  }
+}
+```
+
+Two equal saves give the same system, so you can compare those. Another version of this package may
+grow a different system from the same save, and may have another typical profile, which is why this
+one keeps its own. A save is trusted, like the inputs in it.
+
 ## What's trusted
 **Stars, profiles, lists of rings, and counts of rings and seeds are all trusted,** so don't take
 them from someone hostile. `Distance.of`, `RingCount.of` and the other checks only refuse what's
@@ -294,4 +366,5 @@ and a wrong one would panic. The package has no other panic.
 - Where a profile's rings meet, how it shares its mass among them, and a typical disk's numbers.
   Also that a shining star has no temperate orbit nearer than its typical disk.
 - Years and temperatures, against real planets, and kinds and climates on both sides of each edge.
+- That a game that's saved as above, and loaded, goes on as if it hadn't been.
 - That other random numbers grow other systems, and that the defaults give varied ones.
