@@ -56,17 +56,24 @@ fn grow_anchored(star: Star, take disk: DustDisk) {
   begun = Clock.monotonic()
   var rng = random.new(2)
   var system = System(star, disk, Rules { spacing: :percent(50) }), homes = Map<Int, Orbit>()
+  var losses = 0
   for _ in 0..500_000 {
     seed = system.seeds_dropped
     orbit = Orbit { radius: system.disk.rings[rng.below(system.disk.rings.size)].inner }
-    if system.drop_seed(orbit, is_anchored: true) is not :no_dust { homes[seed] = orbit }
-    _ = system.drop_random_seed(edit rng)
+    landing = system.drop_seed(orbit, is_anchored: true)
+    if landing is not :no_dust { homes[seed] = orbit }
+    if landing is :anchor_lost { losses += 1 }
+    if system.drop_random_seed(edit rng) is :anchor_lost { losses += 1 }
   }
 
   left = system.planets.filter(planet => planet.is_anchored)
   Console.print("{left.size} of {homes.size} anchors are left, after {Clock.monotonic() - begun}")
-  if left.is_empty() { panic("no anchor is left") }
+  if not left.any(home => home.seed == homes.keys().min()) { panic("the first anchor is gone") }
   if left.any(home => homes.get(home.seed) != home.orbit) { panic("an anchored planet moved") }
+
+  collisions = system.planets.flat_map(planet => planet.collisions)
+  lost_during = collisions.filter(each => each.absorbed.is_anchored).map(each => each.during_seed)
+  if losses != Set.of(lost_during).size { panic("the drops didn't report each loss") }
   Console.print("That system has {count_moons(system)} moons")
 }
 
