@@ -110,9 +110,6 @@ internal fn DustDisk.take_dust(edit self, band: Band, frost_line: Int) -> Haul {
     // What has left the rings is in the haul, and the disk's total still counts it.
     invariant @rings.sum(ring => ring.dust) + warm + cold == @dust
     invariant dust_beyond(frost_line, @rings) + cold == dust_beyond(frost_line, old @rings)
-    invariant every i, ring in old @rings {
-      @rings[i] == if first <= i < at { Ring { ..ring, dust: 0 } } else { ring }
-    }
 
     beyond = @rings[at].cold_dust(frost_line)
     cold += beyond

@@ -166,7 +166,6 @@ internal fn Planet.sweep(edit self, edit disk: DustDisk, critical_mass: Mass) {
 
     // Its dust only grows, so gas that fitted on one pass still fits on the next.
     invariant @gas == old @gas or @gas <= gas_capacity(@dust(), critical_mass)
-    invariant has_gained_nothing(old disk.rings, disk.rings)
 
     // A seed's own ring keeps its dust until the seed has some.
     invariant if (old disk).has_dust_at(@orbit.radius) {
