@@ -1,4 +1,5 @@
 import random
+import ./tests/helpers { only_planet, place, ring, system_of }
 
 fn grown(star: Star, seed: Int, rules: Rules = Rules {}) -> System {
   var rng = random.new(seed)
@@ -8,7 +9,7 @@ fn grown(star: Star, seed: Int, rules: Rules = Rules {}) -> System {
 // Checks the rules in NOTES.md from the outside.
 fn expect_sound(system: System) {
   planets = system.planets
-  in_rings = system.disk.rings.sum(ring => ring.dust + ring.gas)
+  in_rings = system.disk.rings.sum(each => each.dust + each.gas)
   expect planets.sum(each => each.rock + each.ice + each.gas) + in_rings == system.starting_mass
 
   for at, world in planets {
@@ -180,7 +181,7 @@ test "with no seeds, the whole disk is one belt" {
 }
 
 test "a disk with no rings or no dust grows nothing" {
-  rings: List<Ring> = each([], [Ring { inner: au, outer: 2 * au, dust: 0, gas: earth }])
+  rings: List<Ring> = each([], [ring(au, 2 * au, 0, gas: earth)])
   var rng = random.new(1)
   system = grow(Star(1.0, 1.0), DustDisk(rings), edit rng)
   expect system.planets.is_empty() and system.belts().is_empty()
@@ -227,37 +228,27 @@ test "a planet beyond the frost line is icy, however thinly its dust was spread"
   ring_count = each(200_000, 1000)
   profile = Profile { inner: 38 * au, outer: 42 * au, dust: earth / 10, gas: 0, ring_count }
   var system = System(star, profile.spread(star))
-  ring = system.disk.rings[ring_count / 2..].first_where(each => each.dust > 0) else panic("dust")
-  expect system.drop_seed(Orbit { radius: ring.inner }) == :took_root
+  dusty = system.disk.rings[ring_count / 2..].first_where(each => each.dust > 0) else panic("dust")
+  place(edit system, dusty.inner)
   expect system.planets.map(world => (world.kind(), world.rock, world.ice))
     == [(:icy, earth / 20, earth / 20)]
 }
 
-// The planet that one seed makes of these rings.
-fn swept(star: Star, rings: [Ring], orbit: Orbit) -> Planet {
-  var system = System(star, DustDisk(rings))
-  expect system.drop_seed(orbit) == :took_root
-  system.planets[0]
-}
-
-fn dust_ring(inner: Distance, outer: Distance, dust: Mass = earth) -> Ring {
-  Ring { inner, outer, dust, gas: 0 }
-}
-
 test "a wide ring that's mostly beyond the frost line makes an icy planet" {
-  world = swept(Star(1.0, 1.0), [dust_ring(2 * au, 40 * au)], Orbit { radius: 30 * au })
+  world = only_planet(system_of([ring(2 * au, 40 * au, earth)], seeds_at: [30 * au]))
   expect (world.kind(), world.rock, world.ice) == (:icy, 509_211, 490_789)
 }
 
 test "a ring is shared at the frost line rounded up to a whole unit" {
   // The line is at 63,320.6.
-  world = swept(Star(0.09, 0.00055), [dust_ring(63_000, 64_000)], Orbit { radius: 63_000 })
+  star = Star(0.09, 0.00055)
+  world = only_planet(system_of([ring(63_000, 64_000, earth)], seeds_at: [63_000], star: star))
   expect (world.rock, world.ice) == (660_500, 339_500)
 }
 
 test "rings that meet on the frost line aren't shared" {
-  rings = [dust_ring(2_600_000, 2_700_000), dust_ring(2_700_000, 2_800_000)]
-  world = swept(Star(1.0, 1.0), rings, Orbit { radius: 2_700_000 })
+  rings = [ring(2_600_000, 2_700_000, earth), ring(2_700_000, 2_800_000, earth)]
+  world = only_planet(system_of(rings, seeds_at: [2_700_000]))
   expect (world.rock, world.ice) == (1_500_000, 500_000)
 }
 
@@ -269,12 +260,15 @@ test "cutting a ring into narrow ones changes neither rock nor ice" (seed: Int) 
   width = rng.between(1, 200)
   density = rng.between(1, 10.pow(rng.below(13)))
 
+  narrow = List.filled_by(width, at => ring(inner + at, inner + at + 1, density))
+  var whole = system_of([ring(inner, inner + width, density * width)], star: star)
+  var cut = system_of(narrow, star: star)
+
   // This orbit's reach takes in every ring at once.
-  orbit = Orbit { radius: inner, eccentricity: 400 }
-  narrow = List.filled_by(width, at => dust_ring(inner + at, inner + at + 1, density))
-  whole = swept(star, [dust_ring(inner, inner + width, density * width)], orbit)
-  cut = swept(star, narrow, orbit)
-  expect (whole.rock, whole.ice) == (cut.rock, cut.ice)
+  place(edit whole, inner, eccentricity: 400)
+  place(edit cut, inner, eccentricity: 400)
+  expect only_planet(whole).rock == only_planet(cut).rock
+  expect only_planet(whole).ice == only_planet(cut).ice
 }
 
 test "a planet's farthest point is inside the next one's nearest, even if they all but touch" {

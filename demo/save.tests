@@ -2,7 +2,7 @@ import accrete { Body, Collision, Ring }
 import system { FakeStdout }
 
 // All that a game can see of each planet, and of the disk.
-fn outline(system: System) -> (List<(Body, Int, List<Collision>)>, List<Ring>, Int) {
+fn visible_state(system: System) -> (List<(Body, Int, List<Collision>)>, List<Ring>, Int) {
   planets = system.planets.map(each => {
     body = Body {
       seed: each.seed,
@@ -36,13 +36,13 @@ test "a game that's saved and loaded goes on as if it hadn't been" (rng_seed: In
   for _ in 0..rng.below(20) { _ = game.drop(draw_drop(edit rng, profile)) }
 
   var loaded = load(json.decode<Save>(json.encode(game.save)))
-  expect outline(loaded.system) == outline(game.system)
+  expect visible_state(loaded.system) == visible_state(game.system)
   for _ in 0..20 {
     drop = draw_drop(edit rng, profile)
     expect loaded.drop(drop) == game.drop(drop)
   }
 
-  expect outline(loaded.system) == outline(game.system) and loaded.save == game.save
+  expect visible_state(loaded.system) == visible_state(game.system) and loaded.save == game.save
 }
 
 test "the demo prints the same planets twice, with one home" {

@@ -1,9 +1,9 @@
 import ./units { max_distance }
+import /tests/helpers { ring }
 
-fn ring(inner: Distance, outer: Distance) -> Ring { Ring { inner, outer, dust: 11, gas: 100 } }
-
+// Each has 11 dust and 100 gas, and there's a gap before the last.
 fn four_rings() -> DustDisk {
-  DustDisk([ring(10, 20), ring(20, 30), ring(30, 40), ring(50, 60)])
+  DustDisk([10, 20, 30, 50].map(inner => ring(inner, inner + 10, 11, gas: 100)))
 }
 
 test "a disk adds up its rings" {
@@ -13,12 +13,12 @@ test "a disk adds up its rings" {
 }
 
 test "rings that are empty, overlap or weigh too much are refused" {
-  expect DustDisk([ring(10, 20), ring(30, each(29, 30))]) fails :no_width(1)
-  expect DustDisk([ring(10, 20), ring(each(1, 19), 30)]) fails :out_of_order(1)
+  expect DustDisk([ring(10, 20, 11, 100), ring(30, each(29, 30), 11, 100)]) fails :no_width(1)
+  expect DustDisk([ring(10, 20, 11, 100), ring(each(1, 19), 30, 11, 100)]) fails :out_of_order(1)
 
-  heaviest = Ring { inner: 1, outer: 2, dust: max_mass - 1, gas: 1 }
+  heaviest = ring(1, 2, max_mass - 1, gas: 1)
   expect DustDisk([heaviest]).mass() == max_mass
-  expect DustDisk([heaviest, Ring { inner: 2, outer: 3, dust: 0, gas: 1 }]) fails :too_heavy
+  expect DustDisk([heaviest, ring(2, 3, 0, gas: 1)]) fails :too_heavy
 }
 
 test "a band takes the dust of the rings that it touches, and no others" {
@@ -41,7 +41,7 @@ test "a ring that crosses the frost line is shared by its width, and the cold pa
 }
 
 test "the heaviest and widest ring is shared exactly" {
-  var disk = DustDisk([Ring { inner: 1, outer: max_distance, dust: max_mass, gas: 0 }])
+  var disk = DustDisk([ring(1, max_distance, max_mass)])
   expect disk.take_dust(Band { inner: 1, outer: 1 }, 2)
     == Haul { warm: 1001, cold: max_mass - 1001 }
 }
@@ -56,7 +56,7 @@ test "gas is taken up to a limit" {
 }
 
 test "a gap of one unit ends a belt" {
-  expect DustDisk([ring(10, 20), ring(21, 30)]).belts().size == 2
+  expect DustDisk([ring(10, 20, 11, 100), ring(21, 30, 11, 100)]).belts().size == 2
 }
 
 test "a belt ends at a gap between rings, or at a ring that has only gas" {

@@ -1,6 +1,5 @@
-import ./disk { DustDisk, Ring }
-import ./orbit { Eccentricity, Orbit }
-import ./star { Star }
+import ./orbit { Orbit }
+import ./planet { rocky }
 import ./units { au, max_mass, sun }
 
 test roche_limit_of {
@@ -20,16 +19,9 @@ test "a cube root is exact on both sides of every cube" (root: Distance) {
   expect cube_root(cubed) == root and cube_root(cubed - 1) == root - 1
 }
 
-fn planet(radius: Distance, dust: Mass, eccentricity: Eccentricity = 0) -> Planet {
-  var disk = DustDisk([Ring { inner: radius - 1, outer: radius, dust, gas: 0 }])
-  var grown = Planet.from_seed(Star(1.0, 1.0), 0, Orbit { radius, eccentricity })
-  grown.sweep(edit disk, 0)
-  grown
-}
-
 test "a lone planet holds a third of its Hill radius, measured at its nearest" {
-  expect hold_of([planet(au, earth)], 0, sun) == 3334
-  expect hold_of([planet(2 * au, earth, 500)], 0, sun) == 3334
+  expect hold_of([rocky(0, earth)], 0, sun) == 3334
+  expect hold_of([rocky(0, earth, Orbit { radius: 2 * au, eccentricity: 500 })], 0, sun) == 3334
 }
 
 test "a hold can be exactly a third of the Hill radius, at the greatest distance and mass" {
@@ -37,18 +29,19 @@ test "a hold can be exactly a third of the Hill radius, at the greatest distance
   star_mass = max_mass
   mass = star_mass * 3 / 1000
   radius = max_distance - 10
-  expect hold_of([planet(radius, mass)], 0, star_mass) == radius / 30
-  expect hold_of([planet(radius, mass - 1)], 0, star_mass) == radius / 30 - 1
+  expect hold_of([rocky(0, mass, Orbit { radius })], 0, star_mass) == radius / 30
+  expect hold_of([rocky(0, mass - 1, Orbit { radius })], 0, star_mass) == radius / 30 - 1
 }
 
 test "a hold is less than half of the narrower gap" {
   (gap, hold) = each((1, 0), (2, 0), (3, 1), (1000, 499), (1001, 500))
-  middle = planet(au, earth, 100)
-  expect hold_of([planet(900_000 - gap, 1), middle, planet(2 * au, 1)], 1, sun) == hold
-  expect hold_of([planet(au / 2, 1), middle, planet(1_100_000 + gap, 1)], 1, sun) == hold
+  middle = rocky(0, earth, Orbit { radius: au, eccentricity: 100 })
+  (inner, outer) = each((900_000 - gap, 2 * au), (au / 2, 1_100_000 + gap))
+  planets = [rocky(1, 1, Orbit { radius: inner }), middle, rocky(2, 1, Orbit { radius: outer })]
+  expect hold_of(planets, 1, sun) == hold
 }
 
 test "a planet far heavier than its star holds less than half the way to it" {
   mass = each(11, 80, 81, max_mass)
-  expect hold_of([planet(max_distance, mass)], 0, 1) == max_distance / 2 - 1
+  expect hold_of([rocky(0, mass, Orbit { radius: max_distance })], 0, 1) == max_distance / 2 - 1
 }

@@ -1,12 +1,17 @@
 import ./disk { Ring }
 import ./units { Distance, au }
+import /tests/helpers { ring, the_sun }
+
+// A planet of the Sun that's all rock. Other modules' tests use this too, and it's here because
+// only this module can build a Planet.
+pub fn rocky(number: Int, rock: Mass, orbit: Orbit = Orbit { radius: au }) -> Planet {
+  Planet { star: the_sun, seed: number, orbit, rock }
+}
 
 // An orbit of 1 AU around the Sun, whose seed reaches from 0.92 to 1.08 AU.
-fn seed() -> Planet { Planet.from_seed(Star(1.0, 1.0), 0, Orbit { radius: au }) }
+fn seed() -> Planet { Planet.from_seed(the_sun, 0, Orbit { radius: au }) }
 
-fn ring(inner: Distance, dust: Mass, gas: Mass = 0) -> Ring {
-  Ring { inner, outer: inner + 1000, dust, gas }
-}
+fn kind_of(rock: Mass, ice: Mass, gas: Mass) -> Kind { Planet { ..seed(), rock, ice, gas }.kind() }
 
 test "a seed reaches a little past both ends of its orbit" {
   expect seed().reach() == Band { inner: 920_000, outer: 1_080_000 }
@@ -24,8 +29,12 @@ test "a heavier body never reaches less far" (orbit: Orbit, a: Mass, b: Mass, st
 
 test "the reach widens as the body grows, until it finds nothing new" {
   // One Earth reaches 1.1216 AU, and two reach 1.1295 AU.
-  var disk =
-    DustDisk([ring(au, earth), ring(1_120_000, earth), ring(1_128_000, 7), ring(1_130_000, earth)])
+  var disk = DustDisk([
+    ring(au, au + 1000, earth),
+    ring(1_120_000, 1_121_000, earth),
+    ring(1_128_000, 1_129_000, 7),
+    ring(1_130_000, 1_131_000, earth),
+  ])
 
   var planet = seed()
   planet.sweep(edit disk, 5 * earth)
@@ -36,7 +45,7 @@ test "the reach widens as the body grows, until it finds nothing new" {
 test "half of a sweep's cold dust is ice, over all its passes, and an odd unit is rock" {
   // The last ring is reached on the second pass.
   (last, rock, ice) = each((1, 500_001, 500_001), (2, 500_002, 500_001))
-  var disk = DustDisk([ring(au, earth + 1), ring(1_120_000, last)])
+  var disk = DustDisk([ring(au, au + 1000, earth + 1), ring(1_120_000, 1_121_000, last)])
   var planet = Planet { ..seed(), star: Star(1.0, 0.0) }
   planet.sweep(edit disk, 5 * earth)
   expect (planet.rock, planet.ice) == (rock, ice)
@@ -44,26 +53,30 @@ test "half of a sweep's cold dust is ice, over all its passes, and an odd unit i
 
 test "a body at the critical mass collects no gas, and one a unit above it does" {
   (dust, gas) = each((5 * earth, 0), (5 * earth + 1, 1), (8 * earth, 9 * earth + 1))
-  var disk = DustDisk([ring(au, dust, 100 * earth)]), planet = seed()
+  var disk = DustDisk([ring(au, au + 1000, dust, 100 * earth)]), planet = seed()
   planet.sweep(edit disk, 5 * earth)
   expect planet.gas == gas and disk.gas == 100 * earth - gas
 }
 
 test "gas widens the reach too" {
   // Twenty Earths reach 1.168 AU, and with 100 more of gas they reach 1.218 AU.
-  var disk = DustDisk([ring(au, 20 * earth, 100 * earth), ring(1_200_000, earth)]), planet = seed()
+  var disk =
+    DustDisk([ring(au, au + 1000, 20 * earth, 100 * earth), ring(1_200_000, 1_201_000, earth)])
+  var planet = seed()
   planet.sweep(edit disk, 5 * earth)
   expect planet.mass() == 121 * earth and disk.mass() == 0
 }
 
 test "a body far heavier than its star takes everything" {
-  var disk = DustDisk([ring(1, 5), ring(au, max_mass - 10), ring(100 * au, 0, 5)])
+  var disk = DustDisk([
+    ring(1, 1001, 5),
+    ring(au, au + 1000, max_mass - 10),
+    ring(100 * au, 100 * au + 1000, 0, 5),
+  ])
   var planet = Planet.from_seed(Star(1e-11, 1.0), 0, Orbit { radius: au })
   planet.sweep(edit disk, 0)
   expect planet.mass() == max_mass
 }
-
-fn rocky(number: Int, rock: Mass) -> Planet { Planet { ..seed(), seed: number, rock } }
 
 test "a merged planet has all of both, on an orbit nearer the heavier one's" {
   light = Planet { ..rocky(0, 5), ice: 5, orbit: Orbit { radius: 1000, eccentricity: 200 } }
@@ -94,8 +107,6 @@ test "a merged planet keeps both histories, oldest first" {
   expect history.map(each => (each.during_seed, each.survivor.seed, each.absorbed.seed))
     == [(1, 0, 1), (3, 2, 3), (4, 0, 4), (5, 0, 2)]
 }
-
-fn kind_of(rock: Mass, ice: Mass, gas: Mass) -> Kind { Planet { ..seed(), rock, ice, gas }.kind() }
 
 test "our own planets get the kinds that they're known by" {
   expect kind_of(55_000, 0, 0) == :rocky                             // Mercury

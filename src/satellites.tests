@@ -1,20 +1,10 @@
-import ./disk { DustDisk, Ring }
-import ./orbit { Orbit }
-import ./planet { merge }
-import ./star { Star }
-import ./units { au, earth }
-
-fn body(seed: Int, dust: Mass) -> Planet {
-  var disk = DustDisk([Ring { inner: au, outer: au + 1, dust, gas: 0 }])
-  var planet = Planet.from_seed(Star(1.0, 1.0), seed, Orbit { radius: au })
-  planet.sweep(edit disk, 0)
-  planet
-}
+import ./planet { merge, rocky }
+import ./units { earth }
 
 // A planet of one Earth, whose Roche limit is 200, that absorbed these bodies in turn.
 fn survivor_of(absorbed: [Mass]) -> Planet {
-  var planet = body(0, earth - absorbed.sum())
-  for at, dust in absorbed { planet = merge(planet, body(at + 1, dust), at + 1) }
+  var planet = rocky(0, earth - absorbed.sum())
+  for at, dust in absorbed { planet = merge(planet, rocky(at + 1, dust), at + 1) }
   planet
 }
 
@@ -48,6 +38,6 @@ test "pieces whose distance has been halved to nothing still join the ring" {
 }
 
 test "a planet can spare exactly a tenth of its dust" {
-  expect can_spare(body(0, 1009), 100, 0) and not can_spare(body(0, 1009), 101, 0)
-  expect can_spare(body(0, 1000), 100, 0) and not can_spare(body(0, 999), 100, 0)
+  expect can_spare(rocky(0, 1009), 100, 0) and not can_spare(rocky(0, 1009), 101, 0)
+  expect can_spare(rocky(0, 1000), 100, 0) and not can_spare(rocky(0, 999), 100, 0)
 }

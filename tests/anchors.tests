@@ -4,41 +4,15 @@ import accrete {
   Ring, Rules, Spacing, Star, System, au, earth,
 }
 import random
+import ./helpers { anchor, home_rings, only_planet, outline, place, ring, system_of }
 
-// A ring that's a tenth of an AU wide.
-fn ring_at(middle: Distance, dust: Mass, gas: Mass = 0) -> Ring {
-  Ring { inner: middle - au / 20, outer: middle + au / 20, dust, gas }
-}
-
-fn sun_with(rings: [Ring], spacing: Spacing = :percent(50)) -> System {
-  System(Star(1.0, 1.0), DustDisk(rings), Rules { spacing })
-}
-
-fn place(edit system: System, radius: Distance, eccentricity: Eccentricity = 0) {
-  expect system.drop_seed(Orbit { radius, eccentricity }) == :took_root
-}
-
-fn anchor(edit system: System, radius: Distance, eccentricity: Eccentricity = 0) {
-  expect system.drop_seed(Orbit { radius, eccentricity }, is_anchored: true) == :took_root
-}
-
-fn only_planet(system: System) -> Planet {
-  expect system.planets.size == 1
-  system.planets[0]
-}
-
-// Each planet's seed, radius, eccentricity and mass, and whether it's anchored.
-fn outline(system: System) -> List<(Int, Int, Int, Int, Bool)> {
-  system.planets.map(each => {
-    (each.seed, each.orbit.radius, each.orbit.eccentricity, each.mass(), each.is_anchored)
-  })
-}
-
-const home_rings: List<Ring> = [ring_at(au, earth), ring_at(1_200_000, earth / 5)]
-const heavy_neighbor_rings: List<Ring> = [ring_at(au, earth), ring_at(1_200_000, 3 * earth)]
+const heavy_neighbor_rings: List<Ring> = [
+  ring(950_000, 1_050_000, earth),
+  ring(1_150_000, 1_250_000, 3 * earth),
+]
 
 test "a merger moves an ordinary planet, but not an anchored one" {
-  var anchored = sun_with(home_rings), ordinary = sun_with(home_rings)
+  var anchored = system_of(home_rings, :percent(50)), ordinary = system_of(home_rings, :percent(50))
   anchor(edit anchored, au)
   place(edit anchored, 1_200_000, eccentricity: 100)
   expect outline(anchored) == [(0, au, 0, 1_200_000, true)]
@@ -49,7 +23,7 @@ test "a merger moves an ordinary planet, but not an anchored one" {
 }
 
 test "an anchored planet survives a heavier body, and makes a moon from it" {
-  var system = sun_with(heavy_neighbor_rings)
+  var system = system_of(heavy_neighbor_rings, :percent(50))
   anchor(edit system, au)
   place(edit system, 1_200_000)
   expect outline(system) == [(0, au, 0, 4 * earth, true)]
@@ -71,9 +45,9 @@ test "an anchored planet survives a heavier body, and makes a moon from it" {
 test "after a merger, an anchored planet sweeps again from its own orbit" {
   belt = Belt { inner: 870_000, outer: 872_000, dust: earth / 10 }
   var rings = copy heavy_neighbor_rings
-  rings.insert(0, Ring { inner: belt.inner, outer: belt.outer, dust: belt.dust, gas: 0 })
+  rings.insert(0, ring(belt.inner, belt.outer, belt.dust))
 
-  var anchored = sun_with(rings), ordinary = sun_with(rings)
+  var anchored = system_of(rings, :percent(50)), ordinary = system_of(rings, :percent(50))
   anchor(edit anchored, au)
   expect anchored.belts().has(belt)
   place(edit anchored, 1_200_000)
@@ -85,14 +59,15 @@ test "after a merger, an anchored planet sweeps again from its own orbit" {
 }
 
 test "an anchored seed survives an older and heavier planet" {
-  var system = sun_with([ring_at(au, earth / 5), ring_at(1_300_000, 3 * earth)])
+  rings = [ring(950_000, 1_050_000, earth / 5), ring(1_250_000, 1_350_000, 3 * earth)]
+  var system = system_of(rings, :percent(50))
   place(edit system, 1_300_000)
   anchor(edit system, au, eccentricity: 20)
   expect outline(system) == [(1, au, 20, 3_200_000, true)]
 }
 
 test "an anchored seed that finds no dust uses up a number, and anchors nothing" {
-  var system = sun_with(home_rings)
+  var system = system_of(home_rings, :percent(50))
   place(edit system, au)
   expect system.drop_seed(Orbit { radius: au }, is_anchored: true) == :no_dust
   place(edit system, 1_200_000)
@@ -101,13 +76,8 @@ test "an anchored seed that finds no dust uses up a number, and anchors nothing"
 }
 
 test "several planets can be anchored" {
-  var system = sun_with(
-    home_rings + [
-      Ring { inner: 3_900_000, outer: 4_100_000, dust: 2 * earth, gas: 0 },
-      Ring { inner: 4_900_000, outer: 5_100_000, dust: earth / 2, gas: 0 },
-    ]
-  )
-
+  far_rings = [ring(3_900_000, 4_100_000, 2 * earth), ring(4_900_000, 5_100_000, earth / 2)]
+  var system = system_of(home_rings + far_rings, :percent(50))
   anchor(edit system, au)
   anchor(edit system, 5 * au)
   place(edit system, 1_200_000)
@@ -117,7 +87,8 @@ test "several planets can be anchored" {
 }
 
 test "an anchored planet can gain gas, and change its kind" {
-  var system = sun_with([ring_at(au, earth), ring_at(1_200_000, 6 * earth, 10 * earth)])
+  rings = [ring(950_000, 1_050_000, earth), ring(1_150_000, 1_250_000, 6 * earth, 10 * earth)]
+  var system = system_of(rings, :percent(50))
   anchor(edit system, au)
   expect only_planet(system).kind() == :rocky
   place(edit system, 1_200_000)
@@ -128,8 +99,12 @@ test "an anchored planet can gain gas, and change its kind" {
 }
 
 test "an anchored planet gains the history of what it absorbs" {
-  var system =
-    sun_with([ring_at(au, earth / 5), ring_at(1_300_000, 3 * earth), ring_at(1_600_000, earth)])
+  rings = [
+    ring(950_000, 1_050_000, earth / 5),
+    ring(1_250_000, 1_350_000, 3 * earth),
+    ring(1_550_000, 1_650_000, earth),
+  ]
+  var system = system_of(rings, :percent(50))
   place(edit system, 1_300_000)
   place(edit system, 1_600_000)
   anchor(edit system, au)
@@ -141,7 +116,8 @@ test "an anchored planet gains the history of what it absorbs" {
 // The spacing rule outranks an anchor.
 test "of two anchored planets that crowd each other, the older stays, whatever they weigh" {
   dust = each(earth - 1, earth, earth + 1)
-  var system = sun_with([ring_at(au, earth), ring_at(1_200_000, dust)])
+  rings = [ring(950_000, 1_050_000, earth), ring(1_150_000, 1_250_000, dust)]
+  var system = system_of(rings, :percent(50))
   anchor(edit system, au, eccentricity: 10)
   second = Orbit { radius: 1_200_000, eccentricity: 20 }
   expect system.drop_seed(second, is_anchored: true) == :anchor_lost
@@ -151,8 +127,12 @@ test "of two anchored planets that crowd each other, the older stays, whatever t
 }
 
 test "under the Hill rule, two anchored planets can outgrow the room between them" {
-  rings = [ring_at(au, earth), ring_at(1_300_000, earth), ring_at(1_600_000, 30 * earth)]
-  var system = sun_with(rings, :hill_radii(11))
+  rings = [
+    ring(950_000, 1_050_000, earth),
+    ring(1_250_000, 1_350_000, earth),
+    ring(1_550_000, 1_650_000, 30 * earth),
+  ]
+  var system = system_of(rings, :hill_radii(11))
   anchor(edit system, au)
   anchor(edit system, 1_300_000)
   expect system.planets.size == 2
@@ -165,7 +145,7 @@ test "under the Hill rule, two anchored planets can outgrow the room between the
 
 test "a seed that crowds a home answers that an anchor was lost, but only if it was anchored" {
   is_anchored = each(true, false)
-  var system = sun_with(home_rings)
+  var system = system_of(home_rings, :percent(50))
   anchor(edit system, au)
   expect system.drop_seed(Orbit { radius: 1_200_000 }, is_anchored)
     == if is_anchored { :anchor_lost } else { :took_root }
@@ -187,8 +167,12 @@ test "a random seed that brings two homes to merge answers that an anchor was lo
 }
 
 test "a tiny latecomer can't take the first home, even once it's the heavier" {
-  rings = [ring_at(au, earth), ring_at(1_400_000, earth / 1000), ring_at(1_700_000, 3 * earth)]
-  var system = sun_with(rings)
+  rings = [
+    ring(950_000, 1_050_000, earth),
+    ring(1_350_000, 1_450_000, earth / 1000),
+    ring(1_650_000, 1_750_000, 3 * earth),
+  ]
+  var system = system_of(rings, :percent(50))
   anchor(edit system, au)
   place(edit system, 1_700_000)
   expect system.drop_seed(Orbit { radius: 1_400_000 }, is_anchored: true) == :anchor_lost
@@ -201,12 +185,12 @@ test "a tiny latecomer can't take the first home, even once it's the heavier" {
 
 test "the first home survives a later one that an ordinary seed has made heavier" {
   rings = [
-    Ring { inner: 990_000, outer: 1_010_000, dust: earth, gas: 0 },
-    Ring { inner: 1_190_000, outer: 1_210_000, dust: 2 * earth, gas: 0 },
-    Ring { inner: 1_390_000, outer: 1_410_000, dust: 10 * earth, gas: 0 },
+    ring(990_000, 1_010_000, earth),
+    ring(1_190_000, 1_210_000, 2 * earth),
+    ring(1_390_000, 1_410_000, 10 * earth),
   ]
 
-  var system = sun_with(rings, :hill_radii(11))
+  var system = system_of(rings, :hill_radii(11))
   anchor(edit system, au)
   anchor(edit system, 1_200_000)
   expect system.planets.size == 2
@@ -220,7 +204,8 @@ test "by default Jupiter absorbs Saturn, and closer spacing keeps both" {
   (spacing, landing, count) =
     each((Rules {}.spacing, Landing.anchor_lost, 1), (Spacing.hill_radii(7), Landing.took_root, 2))
 
-  var system = sun_with([ring_at(5_203_000, 318 * earth), ring_at(9_537_000, 95 * earth)], spacing)
+  rings = [ring(5_153_000, 5_253_000, 318 * earth), ring(9_487_000, 9_587_000, 95 * earth)]
+  var system = system_of(rings, spacing)
   anchor(edit system, 5_203_000, eccentricity: 48)
   saturn = Orbit { radius: 9_537_000, eccentricity: 54 }
   expect system.drop_seed(saturn, is_anchored: true) == landing

@@ -3,17 +3,7 @@ import accrete {
   Distance, DustDisk, Globe, Mass, Orbit, PlanetaryRing, Ring, Rules, Satellites, Spacing, Star,
   System, au, earth,
 }
-
-fn ring(inner: Distance, outer: Distance, dust: Mass, gas: Mass = 0) -> Ring {
-  Ring { inner, outer, dust, gas }
-}
-
-// Drops seeds on circles around the Sun.
-fn grown(spacing: Spacing, rings: [Ring], radii: [Distance]) -> System {
-  var system = System(Star(1.0, 1.0), DustDisk(rings), Rules { spacing })
-  for radius in radii { expect system.drop_seed(Orbit { radius }) == :took_root }
-  system
-}
+import ./helpers { home_rings, ring, system_of }
 
 fn only_satellites(system: System) -> Satellites {
   expect system.planets.size == 1
@@ -21,7 +11,7 @@ fn only_satellites(system: System) -> Satellites {
 }
 
 // Each moon's seed, distance, rock and ice.
-fn outline(satellites: Satellites) -> List<(Int?, Int, Int, Int)> {
+fn moons_of(satellites: Satellites) -> List<(Int?, Int, Int, Int)> {
   satellites.moons.map(moon => (moon.seed, moon.distance, moon.rock, moon.ice))
 }
 
@@ -32,22 +22,25 @@ fn expect_all_globe(system: System, at: Int = 0) {
   expect satellites.moons.is_empty() and satellites.ring is none
 }
 
-const home_rings: List<Ring> = [
-  ring(950_000, 1_050_000, earth),
-  ring(1_150_000, 1_250_000, earth / 5),
-]
+// Merges two bodies near 1 AU, of which the first may have gas in reach.
+fn merged(first: Mass, second: Mass, gas: Mass = 0) -> System {
+  rings = [ring(950_000, 1_050_000, first, gas), ring(1_150_000, 1_250_000, second)]
+  system_of(rings, :percent(50), seeds_at: [au, 1_200_000])
+}
 
 const giant_rings: List<Ring> = [
   ring(4_900_000, 5_100_000, 25 * earth, 300 * earth),
   ring(6_900_000, 7_100_000, earth),
 ]
 
+const giant_globe = Globe { rock: 12_470_058, ice: 12_470_061, gas: 300 * earth }
+
 test "a system with no planets has no satellites" {
-  expect grown(:percent(50), home_rings, []).satellites().is_empty()
+  expect system_of(home_rings, :percent(50)).satellites().is_empty()
 }
 
 test "a planet's limits grow with it" {
-  var system = grown(:percent(50), home_rings, [au])
+  var system = system_of(home_rings, :percent(50), seeds_at: [au])
   expect system.satellites().map(each => (each.roche_limit, each.hold)) == [(200, 3334)]
 
   _ = system.drop_seed(Orbit { radius: 1_200_000 })
@@ -56,7 +49,7 @@ test "a planet's limits grow with it" {
 }
 
 test "a new neighbor narrows a planet's hold" {
-  var system = grown(:gap(1), giant_rings, [5 * au])
+  var system = system_of(giant_rings, :gap(1), seeds_at: [5 * au])
   expect system.satellites().map(each => (each.roche_limit, each.hold)) == [(1376, 114_633)]
 
   _ = system.drop_seed(Orbit { radius: 7 * au, eccentricity: 280 })
@@ -64,35 +57,29 @@ test "a new neighbor narrows a planet's hold" {
 }
 
 test "a collision leaves a moon at the hold" {
-  var system = grown(:percent(50), home_rings, [au])
+  var system = system_of(home_rings, :percent(50), seeds_at: [au])
   expect_all_globe(system)
 
   _ = system.drop_seed(Orbit { radius: 1_200_000 })
   home = only_satellites(system)
-  expect outline(home) == [(1, 3661, 10_000, 0)] and home.ring is none
+  expect moons_of(home) == [(1, 3661, 10_000, 0)] and home.ring is none
   expect home.moons[0].mass() == 10_000 and home.moons[0].month.to_fixed(2) == "42.62"
   expect home.globe == Globe { rock: 1_190_000, ice: 0, gas: 0 }
 }
 
 test "a later collision's moon is at half the distance" {
   rings = [ring(780_000, 820_000, 400_000)] + home_rings
-  home = only_satellites(grown(:percent(50), rings, [au, 1_200_000, 800_000]))
+  home = only_satellites(system_of(rings, :percent(50), seeds_at: [au, 1_200_000, 800_000]))
   expect home.roche_limit == 234
-  expect outline(home) == [(2, 1901, 20_000, 0), (1, 3802, 10_000, 0)]
+  expect moons_of(home) == [(2, 1901, 20_000, 0), (1, 3802, 10_000, 0)]
   expect home.globe == Globe { rock: 1_570_000, ice: 0, gas: 0 }
 }
 
 test "an absorbed body's moons are lost into the planet" {
   rings = home_rings + [ring(1_450_000, 1_550_000, 3 * earth)]
-  system = grown(:percent(50), rings, [au, 1_200_000, 1_500_000])
+  system = system_of(rings, :percent(50), seeds_at: [au, 1_200_000, 1_500_000])
   expect system.planets[0].seed == 2 and system.planets[0].collisions.size == 2
-  expect outline(only_satellites(system)) == [(0, 7352, 60_000, 0)]
-}
-
-// Merges two bodies near 1 AU, of which the first may have gas in reach.
-fn merged(first: Mass, second: Mass, gas: Mass = 0) -> System {
-  rings = [ring(950_000, 1_050_000, first, gas), ring(1_150_000, 1_250_000, second)]
-  grown(:percent(50), rings, [au, 1_200_000])
+  expect moons_of(only_satellites(system)) == [(0, 7352, 60_000, 0)]
 }
 
 test "a piece is skipped if the globe needs it to keep its gas" {
@@ -101,7 +88,7 @@ test "a piece is skipped if the globe needs it to keep its gas" {
   expect_all_globe(system)
 
   airless = only_satellites(merged(4 * earth, 1_020_000))
-  expect outline(airless) == [(1, 5941, 51_000, 0)] and airless.globe.mass() == 4_969_000
+  expect moons_of(airless) == [(1, 5941, 51_000, 0)] and airless.globe.mass() == 4_969_000
 }
 
 test "a globe with gas can be left one unit above the critical mass, but not at it" {
@@ -115,10 +102,8 @@ test "a piece of 100 units is taken, and one of 99 isn't" {
   expect_all_globe(merged(earth, 1999))
 }
 
-const giant_globe = Globe { rock: 12_470_058, ice: 12_470_061, gas: 300 * earth }
-
 test "a giant has a family of moons and a ring, without any collision" {
-  giant = only_satellites(grown(:gap(1), giant_rings, [5 * au]))
+  giant = only_satellites(system_of(giant_rings, :gap(1), seeds_at: [5 * au]))
   expect giant.moons.map(moon => moon.distance)
     == [1791, 3582, 7164, 14_329, 28_658, 57_316, 114_633]
   expect giant.moons.map(moon => moon.mass()) == [468, 937, 1875, 3750, 7500, 15_000, 30_000]
@@ -130,7 +115,7 @@ test "a giant has a family of moons and a ring, without any collision" {
 }
 
 test "a new neighbor turns a giant's inner moons into ring" {
-  var system = grown(:gap(1), giant_rings, [5 * au])
+  var system = system_of(giant_rings, :gap(1), seeds_at: [5 * au])
   _ = system.drop_seed(Orbit { radius: 7 * au, eccentricity: 280 })
   giant = system.satellites()[0]
   expect giant.moons.map(moon => moon.distance) == [2499, 4999, 9999, 19_999]
@@ -140,14 +125,14 @@ test "a new neighbor turns a giant's inner moons into ring" {
 }
 
 test "a giant that's very near its star is all globe" {
-  system = grown(:gap(1), [ring(40_000, 60_000, 25 * earth, 300 * earth)], [50_000])
+  system = system_of([ring(40_000, 60_000, 25 * earth, 300 * earth)], :gap(1), seeds_at: [50_000])
   expect system.satellites().map(each => (each.roche_limit, each.hold)) == [(1376, 1146)]
   expect_all_globe(system)
 }
 
 test "a piece that would be over the tenth is skipped, and later ones are still taken" {
   rings = [ring(4_900_000, 5_100_000, 2000 * earth, 3_000_000 * earth)]
-  giant = only_satellites(grown(:gap(1), rings, [5 * au]))
+  giant = only_satellites(system_of(rings, :gap(1), seeds_at: [5 * au]))
   expect giant.moons.size == 7
   expect giant.moons[5..].map(moon => (moon.mass(), moon.distance))
     == [(37_500_000, 1_202_607), (150 * earth, 2_405_215)]
@@ -161,6 +146,6 @@ test "a collision's piece comes before the gas's, and leaves out the absorbed bo
     ring(1_350_000, 1_450_000, 8 * earth, earth),
   ]
 
-  moons = only_satellites(grown(:percent(50), rings, [au, 1_400_000])).moons
+  moons = only_satellites(system_of(rings, :percent(50), seeds_at: [au, 1_400_000])).moons
   expect moons.map(moon => (moon.seed, moon.mass())) == [(none, 100), (none, 200), (1, 400_000)]
 }
