@@ -368,3 +368,19 @@ and a wrong one would panic. The package has no other panic.
 - Years and temperatures, against real planets, and kinds and climates on both sides of each edge.
 - That a game that's saved as above, and loaded, goes on as if it hadn't been.
 - That other random numbers grow other systems, and that the defaults give varied ones.
+
+## Working on the package
+accrete.stet lists all that a game can import, and the code is in src/. [NOTES.md](NOTES.md) has the
+rules that a change has to keep. Run `stet test` as you work, and .ci/run before you finish.
+
+| To test | Look in |
+|-|-|
+| What one module decides, such as spacing | The .tests file beside it, which can use its private names |
+| Anchors, moons, the frost line or typical disks, as a game sees them | The file of that name in tests/ |
+| Whole systems from `grow` | accrete.tests |
+| Every step of the growth, against a slow model | tests/model.tests |
+| The largest inputs | test/large.stet |
+
+The tests share the helpers in tests/helpers.tests, and tests/soundness.tests checks any system
+against the rules. The slow model and the `spec` functions look like the code that they check. Keep
+them apart from it, or one slip would change both.

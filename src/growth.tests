@@ -1,6 +1,6 @@
 import ./disk { Ring }
 import ./planet { Body, Collision }
-import ./units { Distance, au }
+import ./units { au }
 import /tests/helpers { outline, place, ring, system_of }
 
 test "planets with room are listed from the star outward" {

@@ -1,5 +1,4 @@
-import ./disk { Ring }
-import ./units { Distance, au }
+import ./units { au }
 import /tests/helpers { ring, the_sun }
 
 // A planet of the Sun that's all rock. Other modules' tests use this too, and it's here because

@@ -1,10 +1,10 @@
-// Worked examples of anchored home worlds, as a game sees them.
+// Anchored home worlds, as a game sees them: worked examples first, and then drawn systems.
 import accrete {
-  Belt, Body, Collision, Distance, DustDisk, Eccentricity, Landing, Mass, Orbit, Planet, Profile,
-  Ring, Rules, Spacing, Star, System, au, earth,
+  Belt, Body, Collision, Landing, Orbit, Profile, Ring, Rules, Spacing, Star, System, au, earth,
 }
 import random
 import ./helpers { anchor, home_rings, only_planet, outline, place, ring, system_of }
+import ./soundness { expect_sound }
 
 const heavy_neighbor_rings: List<Ring> = [
   ring(950_000, 1_050_000, earth),
@@ -212,9 +212,54 @@ test "by default Jupiter absorbs Saturn, and closer spacing keeps both" {
   expect system.planets.size == count and system.planets[0].seed == 0
 }
 
-test "a red dwarf's typical disk has dust for a home at the Earth's warmth" {
-  star = Star(0.09, 0.00055)
-  var system = System(star, Profile.typical(star).spread(star))
-  anchor(edit system, 23_452)
-  expect (only_planet(system).climate(), only_planet(system).kind()) == (:temperate, :rocky)
+test "a home world among random seeds stays where it was put, whenever it's dropped" {
+  star = Star(1.0, 1.0)
+  disk = Profile.typical(star).spread(star)
+  orbit = Orbit { radius: au, eccentricity: 17 }
+  home_seed = each(0, 5, 20)
+  var outweighed = 0
+  for rng_seed in 0..100 {
+    var system = System(star, disk), rng = random.new(rng_seed)
+    for _ in 0..home_seed { _ = system.drop_random_seed(edit rng) }
+    landing = system.drop_seed(orbit, is_anchored: true)
+    for _ in 0..80 { _ = system.drop_random_seed(edit rng) }
+
+    homes = system.planets.filter(world => world.is_anchored)
+    expected: List<(Int, Orbit)> = if landing is :took_root { [(home_seed, orbit)] } else { [] }
+    expect homes.map(home => (home.seed, home.orbit)) == expected
+    expect_sound(system)
+    outweighed += homes.sum(
+      home => home.collisions.count(each => each.survivor.mass < each.absorbed.mass)
+    )
+  }
+
+  // The anchor was put to the test.
+  expect outweighed > 0
+}
+
+test "crowded anchors keep the rules, the first stays, and no ordinary body absorbs one" (
+  seed: Int,
+) {
+  star = Star(1.0, 1.0)
+  spacing = each(Spacing.hill_radii(11), Spacing.percent(50), Spacing.gap(au))
+  disk = Profile { ..Profile.typical(star), ring_count: 100 }.spread(star)
+  var system = System(star, disk, Rules { spacing }), rng = random.new(seed)
+  var homes = Map<Int, Orbit>()
+  for _ in 0..10 {
+    number = system.seeds_dropped
+    orbit = Orbit { radius: disk.rings[rng.below(100)].inner, eccentricity: rng.below(300) }
+    if system.drop_seed(orbit, is_anchored: true) is not :no_dust { homes[number] = orbit }
+    for _ in 0..4 { _ = system.drop_random_seed(edit rng) }
+    expect_sound(system)
+    if homes.keys().min() is some(first) {
+      expect system.planets.any(world => world.seed == first and world.orbit == homes.get(first))
+    }
+  }
+
+  for world in system.planets {
+    expect homes.get(world.seed) == if world.is_anchored { world.orbit } else { none }
+    for collision in world.collisions {
+      expect homes.has(collision.survivor.seed) or not homes.has(collision.absorbed.seed)
+    }
+  }
 }

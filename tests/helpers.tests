@@ -1,7 +1,6 @@
 // The helpers that several test files share. They use only what a game can import.
 import accrete {
-  Distance, DustDisk, Eccentricity, Mass, Orbit, Planet, Profile, Ring, Rules, Spacing, Star,
-  System, earth,
+  Distance, DustDisk, Eccentricity, Mass, Orbit, Planet, Ring, Rules, Spacing, Star, System, earth,
 }
 
 pub const the_sun = Star(1.0, 1.0) catch _ { panic("a valid star") }

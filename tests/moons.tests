@@ -1,8 +1,5 @@
 // Worked examples of moons and rings, as a game sees them.
-import accrete {
-  Distance, DustDisk, Globe, Mass, Orbit, PlanetaryRing, Ring, Rules, Satellites, Spacing, Star,
-  System, au, earth,
-}
+import accrete { Globe, Mass, Orbit, PlanetaryRing, Ring, Satellites, System, au, earth }
 import ./helpers { home_rings, ring, system_of }
 
 fn only_satellites(system: System) -> Satellites {
