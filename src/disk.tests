@@ -6,6 +6,12 @@ fn four_rings() -> DustDisk {
   DustDisk([10, 20, 30, 50].map(inner => ring(inner, inner + 10, 11, gas: 100)))
 }
 
+// The message that the rings are refused with, or none if they aren't.
+fn disk_refusal(rings: [Ring]) -> Text? {
+  _ = DustDisk(rings) catch e { return "{e}" }
+  none
+}
+
 test "a disk adds up its rings" {
   disk = four_rings()
   expect disk.dust == 44 and disk.gas == 400 and disk.mass() == 444
@@ -19,6 +25,15 @@ test "rings that are empty, overlap or weigh too much are refused" {
   heaviest = ring(1, 2, max_mass - 1, gas: 1)
   expect DustDisk([heaviest]).mass() == max_mass
   expect DustDisk([heaviest, ring(2, 3, 0, gas: 1)]) fails :too_heavy
+}
+
+test "a disk's refusal says what's wrong, and names a ring's width before its place" {
+  expect disk_refusal([ring(10, 20, 1), ring(15, 15, 1)])
+    == "ring 1 doesn't end farther out than it starts"
+  expect disk_refusal([ring(10, 20, 1), ring(15, 30, 1)])
+    == "ring 1 starts before the previous ring ends"
+  expect disk_refusal([ring(10, 20, max_mass), ring(20, 30, 1)])
+    == "a disk's dust and gas can't add up to more than 1000000000000000 units"
 }
 
 test "a band takes the dust of the rings that it touches, and no others" {

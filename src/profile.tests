@@ -1,5 +1,11 @@
 const dark = Star(1.0, 0.0) catch _ { panic("a valid star") }
 
+// The message that the profile is refused with, or none if it isn't.
+fn profile_refusal(profile: Profile) -> Text? {
+  _ = profile.spread(Star(1.0, 1.0)) catch e { return "{e}" }
+  none
+}
+
 test "rings widen by a steady factor, and a falloff of 2 fills them equally" {
   profile = Profile { inner: 100, outer: 800, dust: 30, gas: 300, falloff: 2.0, ring_count: 3 }
   expect profile.spread(dark).rings == [
@@ -28,6 +34,16 @@ test "impossible profiles are refused" {
   expect Profile { ..good, falloff: each(F64.nan(), F64.infinity()) }.spread(
     dark
   ) fails :bad_falloff(_)
+}
+
+test "a profile's refusal names its width, then its mass, and then its falloff" {
+  worst = Profile { inner: 10, outer: 20, dust: max_mass, gas: 1, falloff: F64.infinity() }
+  expect profile_refusal(worst)
+    == "a profile's outer edge must be at least ring_count units past its inner edge"
+  expect profile_refusal(Profile { ..worst, outer: 2000 })
+    == "a profile's dust and gas can't add up to more than 1000000000000000 units"
+  expect profile_refusal(Profile { ..worst, outer: 2000, gas: 0 })
+    == "a profile's falloff must be finite, not Infinity"
 }
 
 test "an extreme falloff puts everything at one edge" {

@@ -1,3 +1,9 @@
+// The message that the star is refused with, or none if it isn't.
+fn star_refusal(mass: F64, brightness: F64) -> Text? {
+  _ = Star(mass, brightness) catch e { return "{e}" }
+  none
+}
+
 test "the Sun gives the years that the planets have" {
   star = Star(1.0, 1.0)
   expect star.year_at(au) == 1.0
@@ -32,6 +38,11 @@ test "the whole frost line is rounded up, and no ring reaches past a blinding st
 test "impossible stars are refused" {
   expect Star(each(0.0, -1.0, 1e-13, 3004.0, F64.nan(), F64.infinity()), 1.0) fails :bad_mass(_)
   expect Star(1.0, each(-0.1, F64.nan(), F64.infinity())) fails :bad_brightness(_)
+}
+
+test "a star's refusal names its mass before its brightness" {
+  expect star_refusal(0.0, -1.0) == "a star must weigh from one unit to 3003 Suns, not 0 Suns"
+  expect star_refusal(1.0, -1.0) == "a star's brightness must be finite and at least 0, not -1"
 }
 
 test "any star has finite years and temperatures" (mass: F64, brightness: F64, radius: Distance) {

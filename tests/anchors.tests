@@ -200,6 +200,52 @@ test "the first home survives a later one that an ordinary seed has made heavier
   expect system.drop_seed(Orbit { radius: 1_400_000 }) == :no_dust
 }
 
+test "a drop reports a lost anchor, even if the last body that it absorbs is ordinary" {
+  rings = [
+    ring(790_000, 810_000, earth),
+    ring(990_000, 1_010_000, earth),
+    ring(1_190_000, 1_210_000, 10 * earth),
+  ]
+
+  var system = system_of(rings)
+  anchor(edit system, au)
+  place(edit system, 800_000)
+  expect system.planets.size == 2
+
+  expect system.drop_seed(Orbit { radius: 1_200_000 }, is_anchored: true) == :anchor_lost
+  expect outline(system) == [(0, au, 0, 12 * earth, true)]
+  expect only_planet(system).collisions.map(each => (each.absorbed.seed, each.during_seed))
+    == [(2, 2), (1, 2)]
+}
+
+test "one drop can lose two anchors" {
+  rings = [
+    ring(990_000, 1_010_000, earth),
+    ring(1_190_000, 1_210_000, 2 * earth),
+    ring(1_390_000, 1_410_000, 30 * earth),
+  ]
+
+  var system = system_of(rings)
+  anchor(edit system, au)
+  anchor(edit system, 1_200_000)
+  expect system.drop_seed(Orbit { radius: 1_400_000 }, is_anchored: true) == :anchor_lost
+  expect outline(system) == [(0, au, 0, 33 * earth, true)]
+
+  collisions = only_planet(system).collisions
+  expect collisions.map(each => (each.survivor.seed, each.absorbed.seed)) == [(1, 2), (0, 1)]
+  expect collisions.all(each => each.absorbed.is_anchored and each.during_seed == 2)
+  expect system.satellites()[0].moons.map(moon => (moon.seed, moon.distance, moon.rock))
+    == [(1, 10_695, 1_600_000)]
+}
+
+test "the first anchor is the first that takes root, and not the first that's dropped" {
+  var system = system_of([ring(990_000, 1_010_000, earth), ring(1_190_000, 1_210_000, 10 * earth)])
+  expect system.drop_seed(Orbit { radius: 3 * au }, is_anchored: true) == :no_dust
+  anchor(edit system, au)
+  expect system.drop_seed(Orbit { radius: 1_200_000 }, is_anchored: true) == :anchor_lost
+  expect outline(system) == [(1, au, 0, 11 * earth, true)]
+}
+
 test "by default Jupiter absorbs Saturn, and closer spacing keeps both" {
   (spacing, landing, count) =
     each((Rules {}.spacing, Landing.anchor_lost, 1), (Spacing.hill_radii(7), Landing.took_root, 2))

@@ -40,6 +40,15 @@ test "a wide ring that's mostly beyond the frost line makes an icy planet" {
   expect (world.kind(), world.rock, world.ice) == (:icy, 509_211, 490_789)
 }
 
+test "a ring across the frost line gives rock, ice and gas in one sweep" {
+  system = system_of([ring(2 * au, 3 * au, 8_000_005, gas: 20 * earth)], seeds_at: [2 * au])
+  giant = only_planet(system)
+  expect giant.kind() == :gas_giant
+  expect (giant.rock, giant.ice, giant.gas) == (6_800_005, 1_200_000, 9_000_031)
+  expect system.disk.rings == [ring(2 * au, 3 * au, 0, gas: 10_999_969)]
+  expect system.belts().is_empty()
+}
+
 test "a ring is shared at the frost line rounded up to a whole unit" {
   // The line is at 63,320.6.
   star = Star(0.09, 0.00055)

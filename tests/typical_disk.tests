@@ -51,6 +51,12 @@ test "no shining star's typical disk starts beyond a temperate orbit" (seed: Int
     == if radius < profile.outer { :took_root } else { :no_dust }
 }
 
+test "a tiny star's typical disk still has room for its rings" {
+  star = Star(1e-9, 1.0)
+  expect star.mass == 333
+  expect Profile.typical(star) == Profile { inner: 1, outer: 2000, dust: 55_003, gas: 2_000_108 }
+}
+
 test "every star has a typical disk" {
   star = Star(each(3.1e-12, 0.08, 1.0, 150.0, 3003.0), each(0.0, 1.0, 1e300))
   expect Profile.typical(star).spread(star).rings.size == 1000
