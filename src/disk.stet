@@ -20,7 +20,7 @@ pub type DustDisk {
 }
   claim @dust == @rings.sum(ring => ring.dust) and @gas == @rings.sum(ring => ring.gas)
   claim @dust + @gas <= max_mass
-  claim are_in_order(@rings)
+  claim are_rings_in_order(@rings)
 
 // A number is a ring's position in the list that was given.
 pub type DiskError = no_width(Int) | out_of_order(Int) | too_heavy
@@ -38,7 +38,7 @@ pub DiskError is Shown {
 // Makes a disk from rings that are listed from the star outward. There may be gaps between them.
 pub fn DustDisk.new(take rings: List<Ring>) -> DustDisk fails DiskError {
   claim succeeds
-    == (are_in_order(old rings)
+    == (are_rings_in_order(old rings)
       and (old rings).sum(ring => ring.dust) + (old rings).sum(ring => ring.gas) <= max_mass)
   claim if succeeds { result.rings == old rings }
 
@@ -47,7 +47,7 @@ pub fn DustDisk.new(take rings: List<Ring>) -> DustDisk fails DiskError {
     // A search from scratch doesn't find these.
     invariant dust == rings[..at].sum(each => each.dust)
       and gas == rings[..at].sum(each => each.gas)
-    invariant dust + gas <= max_mass and are_in_order(rings[..at])
+    invariant dust + gas <= max_mass and are_rings_in_order(rings[..at])
 
     if ring.outer <= ring.inner { fail :no_width(at) }
     if at > 0 and ring.inner < rings[at - 1].outer { fail :out_of_order(at) }
@@ -183,6 +183,10 @@ spec fn share_beyond(distance: Int, ring: Ring) -> Int {
   }
 }
 
+pub spec fn has_no_dust_in(band: Band, rings: [Ring]) -> Bool {
+  every ring in rings { ring.dust == 0 or not touches(band, ring) }
+}
+
 pub spec fn has_no_gas_in(band: Band, rings: [Ring]) -> Bool {
   every ring in rings { ring.gas == 0 or not touches(band, ring) }
 }
@@ -217,7 +221,7 @@ spec fn dust_between(inner: Int, outer: Int, rings: [Ring]) -> Int {
   rings.sum(ring => if inner <= ring.inner and ring.outer <= outer { ring.dust } else { 0 })
 }
 
-spec fn are_in_order(rings: [Ring]) -> Bool {
+spec fn are_rings_in_order(rings: [Ring]) -> Bool {
   every i, ring in rings {
     ring.inner < ring.outer and every j in 0..i { rings[j].outer <= ring.inner }
   }

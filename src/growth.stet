@@ -1,11 +1,13 @@
 // A planetary system, which grows one seed at a time.
 import random { Rng }
-import ./disk { Band, Belt, DustDisk, Ring, are_belts_of, has_gained_nothing, touches }
+import ./disk { Belt, DustDisk, are_belts_of, has_gained_nothing, has_no_dust_in }
 import ./limits { hold_is_within_reach, hold_of, is_hold, is_roche_limit }
 import ./orbit { Eccentricity, Orbit }
 import ./planet { Body, Collision, Planet, merge }
 import ./satellites { Satellites, divide }
-import ./spacing { Spacing, are_apart, are_clearly_apart }
+import ./spacing {
+  Spacing, are_all_apart, are_apart, are_crowded, are_orbits_in_order, were_all_crowded,
+}
 import ./star { Star, StarMass }
 import ./units { Mass, earth, max_mass }
 
@@ -40,11 +42,7 @@ pub type System {
   claim every planet in @planets { planet.ice <= planet.rock }
   claim every planet in @planets { planet.star_mass() == @star.mass }
   claim are_all_apart(@planets, @rules.spacing, @star.mass)
-  // The ends of the orbits don't meet in the whole units that a caller is given, either.
-  claim every j, outer in @planets {
-    every i in 0..j { @planets[i].orbit.farthest() < outer.orbit.nearest() }
-  }
-  claim every planet in @planets { has_no_dust_in(planet.orbit.band(), @disk.rings) }
+  claim are_orbits_in_order(@planets)
   claim every planet in @planets { has_no_dust_in(planet.reach(), @disk.rings) }
   claim every planet in @planets {
     were_all_crowded(planet.collisions, @rules.spacing, @star.mass)
@@ -187,7 +185,6 @@ pub fn System.drop_seed(edit self, orbit: Orbit, is_anchored: Bool = false) -> L
     invariant every planet in @planets { planet.star_mass() == @star.mass }
     invariant body.dust() > 0 or @disk.has_dust_at(body.orbit.radius)
     invariant are_all_apart(@planets, @rules.spacing, @star.mass)
-    invariant every planet in @planets { has_no_dust_in(planet.orbit.band(), @disk.rings) }
     invariant every planet in @planets { has_no_dust_in(planet.reach(), @disk.rings) }
     invariant every planet in @planets {
       were_all_crowded(planet.collisions, @rules.spacing, @star.mass)
@@ -301,28 +298,6 @@ pub spec fn System.keeps_max_eccentricity(self) -> Bool {
   every planet in @planets { planet.orbit.eccentricity <= @rules.max_eccentricity }
 }
 
-// Every pair of planets is spaced by the rule, and not just the neighbors.
-spec fn are_all_apart(planets: [Planet], spacing: Spacing, star_mass: Int) -> Bool {
-  every j in 0..planets.size {
-    every i in 0..j {
-      are_apart(spacing, planets[i].body(), planets[j].body(), star_mass)
-    }
-  }
-}
-
-// Whichever is the inner one, the rule doesn't clearly give them room.
-spec fn are_crowded(spacing: Spacing, a: Body, b: Body, star_mass: Int) -> Bool {
-  not are_clearly_apart(spacing, a, b, star_mass)
-    and not are_clearly_apart(spacing, b, a, star_mass)
-}
-
-// No two bodies were merged that had room to stay apart.
-spec fn were_all_crowded(collisions: [Collision], spacing: Spacing, star_mass: Int) -> Bool {
-  every each in collisions {
-    are_crowded(spacing, each.survivor, each.absorbed, star_mass)
-  }
-}
-
 spec fn only_older_anchors_absorbed_anchors(collisions: [Collision]) -> Bool {
   every each in collisions {
     if each.absorbed.is_anchored {
@@ -343,10 +318,6 @@ spec fn yields_to_anchor(planet: Planet, seed: Int, orbit: Orbit) -> Bool {
 }
 
 spec fn anchor_count(planets: [Planet]) -> Int { planets.count(planet => planet.is_anchored) }
-
-spec fn has_no_dust_in(band: Band, rings: [Ring]) -> Bool {
-  every ring in rings { ring.dust == 0 or not touches(band, ring) }
-}
 
 // How many planets grew from this seed, plus how many recorded collisions absorbed it.
 spec fn times_named(planets: [Planet], seed: Int) -> Int {

@@ -1,5 +1,6 @@
 // How near to a planet a moon can be, and how far from it.
 import ./planet { Planet }
+import ./spacing { are_orbits_in_order }
 import ./star { StarMass }
 import ./units { Distance, Mass, cube, cube_grows, earth, max_distance }
 
@@ -19,7 +20,7 @@ internal fn roche_limit_of(mass: Mass) -> Distance {
 // The farthest that the planet at this position can keep a moon, from its star and its neighbors.
 internal fn hold_of(planets: [Planet], at: Size, star_mass: StarMass) -> Int {
   require at < planets.size
-  proved require are_in_order(planets)
+  proved require are_orbits_in_order(planets)
   claim is_hold(result, planets, at, star_mass)
 
   planet = planets[at]
@@ -115,10 +116,4 @@ spec fn can_keep(distance: Int, planets: [Planet], at: Int, star_mass: Int) -> B
 // 3 * distance <= nearest * cube root of (mass / (3 * star_mass)), cubed.
 spec fn is_within_hill_third(distance: Int, nearest: Int, mass: Int, star_mass: Int) -> Bool {
   cube(3 * distance) * 3 * star_mass <= cube(nearest) * mass
-}
-
-spec fn are_in_order(planets: [Planet]) -> Bool {
-  every j, outer in planets {
-    every i in 0..j { planets[i].orbit.farthest() < outer.orbit.nearest() }
-  }
 }

@@ -1,5 +1,7 @@
 // A body that grows from a seed by sweeping the disk.
-import ./disk { Band, DustDisk, Ring, dust_beyond, has_gained_nothing, has_no_gas_in, touches }
+import ./disk {
+  Band, DustDisk, Ring, dust_beyond, has_gained_nothing, has_no_dust_in, has_no_gas_in, touches,
+}
 import ./orbit { Orbit }
 import ./star { Star, StarMass }
 import ./units { Distance, Mass, earth, max_distance, max_mass }
@@ -146,9 +148,7 @@ internal fn Planet.sweep(edit self, edit disk: DustDisk, critical_mass: Mass) {
   // It takes gas until it's full or there's none in reach, and takes no more.
   claim @has_its_gas(critical_mass, disk.rings)
   claim @gas == old @gas or @gas <= gas_capacity(@dust(), critical_mass)
-  claim every ring in disk.rings {
-    if touches(@reach(), ring) { ring.dust == 0 }
-  }
+  claim has_no_dust_in(@reach(), disk.rings)
 
   claim has_gained_nothing(old disk.rings, disk.rings)
   claim every at, ring in old disk.rings { disk.rings[at] == ring or @has_reached(ring) }

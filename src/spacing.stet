@@ -1,5 +1,5 @@
 // The rules for how close two planets may be.
-import ./planet { Body }
+import ./planet { Body, Collision, Planet }
 import ./star { StarMass }
 import ./units { Distance, cube, cube_grows }
 
@@ -70,9 +70,39 @@ pub spec fn are_apart(spacing: Spacing, inner: Body, outer: Body, star_mass: Int
 }
 
 // They're apart, and not by so little that rounding leaves it in doubt. Only the Hill rule rounds.
-pub spec fn are_clearly_apart(spacing: Spacing, inner: Body, outer: Body, star_mass: Int) -> Bool {
+spec fn are_clearly_apart(spacing: Spacing, inner: Body, outer: Body, star_mass: Int) -> Bool {
   are_apart(spacing, inner, outer, star_mass)
     and if spacing is :hill_radii(count) { are_clearly_hill_spaced(count, inner, outer, star_mass) }
+}
+
+// Every pair of planets is spaced by the rule, and not just the neighbors.
+pub spec fn are_all_apart(planets: [Planet], spacing: Spacing, star_mass: Int) -> Bool {
+  every j in 0..planets.size {
+    every i in 0..j {
+      are_apart(spacing, planets[i].body(), planets[j].body(), star_mass)
+    }
+  }
+}
+
+// The planets are listed from the star outward, and the ends of their orbits don't meet in the
+// whole units that a caller is given.
+pub spec fn are_orbits_in_order(planets: [Planet]) -> Bool {
+  every j, outer in planets {
+    every i in 0..j { planets[i].orbit.farthest() < outer.orbit.nearest() }
+  }
+}
+
+// Whichever is the inner one, the rule doesn't clearly give them room.
+pub spec fn are_crowded(spacing: Spacing, a: Body, b: Body, star_mass: Int) -> Bool {
+  not are_clearly_apart(spacing, a, b, star_mass)
+    and not are_clearly_apart(spacing, b, a, star_mass)
+}
+
+// No two bodies were merged that had room to stay apart.
+pub spec fn were_all_crowded(collisions: [Collision], spacing: Spacing, star_mass: Int) -> Bool {
+  every each in collisions {
+    are_crowded(spacing, each.survivor, each.absorbed, star_mass)
+  }
 }
 
 // gap >= count * (sum of radii / 2) * cube root of (masses / (3 * star_mass)), cubed.
