@@ -1,15 +1,16 @@
 // A planetary system, which grows one seed at a time.
 import random { Rng }
-import ./disk { Belt, DustDisk, are_belts_of, has_gained_nothing, has_no_dust_in }
+import ./anchors { anchors_lost, keeps_anchored_orbits, keeps_first_anchor, merger_keeps_anchors }
+import ./disk { Belt, DustDisk, Ring, are_belts_of, has_gained_nothing, has_no_dust_in }
 import ./limits { hold_is_within_reach, hold_of, is_hold, is_roche_limit }
 import ./orbit { Eccentricity, Orbit }
-import ./planet { Body, Collision, Planet, merge }
+import ./planet { Planet, merge }
 import ./satellites { Satellites, divide }
 import ./spacing {
   Spacing, are_all_apart, are_apart, are_crowded, are_orbits_in_order, were_all_crowded,
 }
 import ./star { Star, StarMass }
-import ./units { Mass, earth, max_mass }
+import ./units { Mass, earth }
 
 pub data Rules {
   spacing: Spacing = :hill_radii(11),
@@ -36,22 +37,31 @@ pub type System {
   pub readonly seeds_dropped: Size,
 }
   claim @planets.sum(planet => planet.mass()) + @disk.mass() == @starting_mass
-  claim every planet in @planets { planet.gas == 0 or planet.dust() > @rules.critical_mass }
-  claim every planet in @planets { planet.has_its_gas(@rules.critical_mass, @disk.rings) }
-  claim every planet in @planets { planet.dust() > 0 }
-  claim every planet in @planets { planet.ice <= planet.rock }
-  claim every planet in @planets { planet.star_mass() == @star.mass }
-  claim are_all_apart(@planets, @rules.spacing, @star.mass)
+  claim are_settled(@planets, @disk.rings, @rules, @star.mass)
   claim are_orbits_in_order(@planets)
-  claim every planet in @planets { has_no_dust_in(planet.reach(), @disk.rings) }
-  claim every planet in @planets {
-    were_all_crowded(planet.collisions, @rules.spacing, @star.mass)
-  }
-  claim every planet in @planets { only_older_anchors_absorbed_anchors(planet.collisions) }
   // No seed is named twice, or before it's dropped. `drop_seed` claims that none is lost.
   claim every seed: Int {
     times_named(@planets, seed) <= Int(0 <= seed < @seeds_dropped)
   }
+
+// These planets have room, and nothing left to gather. During a drop, that holds of all but the
+// body that's growing.
+spec fn are_settled(planets: [Planet], rings: [Ring], rules: Rules, star_mass: Int) -> Bool {
+  are_all_apart(planets, rules.spacing, star_mass) and every planet in planets {
+    is_sound(planet, rules, star_mass)
+      and planet.dust() > 0
+      and has_no_dust_in(planet.reach(), rings)
+      and planet.has_its_gas(rules.critical_mass, rings)
+  }
+}
+
+// What holds of every body, even while it's growing.
+spec fn is_sound(body: Planet, rules: Rules, star_mass: Int) -> Bool {
+  (body.gas == 0 or body.dust() > rules.critical_mass)
+    and body.ice <= body.rock
+    and body.star_mass() == star_mass
+    and were_all_crowded(body.collisions, rules.spacing, star_mass)
+}
 
 // Starts a system that has no planets yet.
 pub fn System.new(star: Star, take disk: DustDisk, rules: Rules = Rules {}) -> System {
@@ -127,47 +137,23 @@ pub fn System.satellites(self) -> List<Satellites> {
 pub fn System.drop_seed(edit self, orbit: Orbit, is_anchored: Bool = false) -> Landing {
   claim terminates
   claim @starting_mass == old @starting_mass and @rules == old @rules
-  claim identical(@star, old @star)
+  claim identical(@star, old @star) and @seeds_dropped == old @seeds_dropped + 1
   claim (result is not :no_dust) == (old @disk).has_dust_at(orbit.radius)
   claim if result is :no_dust { @disk == old @disk and identical(@planets, old @planets) }
+  claim if result is not :no_dust { adds_seed(old @planets, @planets, old @seeds_dropped) }
   claim has_gained_nothing(old @disk.rings, @disk.rings)
-  claim if (old self).keeps_max_eccentricity() and orbit.eccentricity <= @rules.max_eccentricity {
-    @keeps_max_eccentricity()
-  }
-
-  // This seed is named once if it took root, and every other seed as often as it was.
-  claim @seeds_dropped == old @seeds_dropped + 1
-  claim every number: Int {
-    times_named(@planets, number)
-      == times_named(old @planets, number)
-        + Int(result is not :no_dust and number == old @seeds_dropped)
-  }
-
-  // Each anchored seed that took root is on the orbit that it was given, or was until it was
-  // absorbed. No other planet is anchored.
-  claim every number: Int, path: Orbit {
-    times_anchored(@planets, number, path)
-      == times_anchored(old @planets, number, path) + Int(
-        result is not :no_dust and is_anchored and number == old @seeds_dropped and path == orbit
-      )
-  }
-
-  // The first anchored seed that takes root keeps its number and its orbit for good.
-  claim if anchor_count(old @planets) == 0 and is_anchored and result is not :no_dust {
-    is_first_anchor(@planets, old @seeds_dropped, orbit)
-  }
-
-  claim every number: Int, path: Orbit {
-    if is_first_anchor(old @planets, number, path) { is_first_anchor(@planets, number, path) }
-  }
-
-  // The caller is told exactly when it has fewer anchored planets than it would expect.
-  claim (result is :anchor_lost)
-    == (anchor_count(@planets)
-      < anchor_count(old @planets) + Int(result is not :no_dust and is_anchored))
-
   claim never uses DustDisk.take_dust except [Planet.sweep]
   claim never uses DustDisk.take_gas except [Planet.sweep]
+
+  spec starts_round_enough =
+    (old self).keeps_max_eccentricity() and orbit.eccentricity <= old @rules.max_eccentricity
+  claim if starts_round_enough { @keeps_max_eccentricity() }
+
+  claim if result is not :no_dust {
+    keeps_anchored_orbits(old @planets, @planets, old @seeds_dropped, orbit, is_anchored)
+      and keeps_first_anchor(old @planets, @planets, old @seeds_dropped, orbit, is_anchored)
+      and (result is :anchor_lost) == (anchors_lost(old @planets, @planets, is_anchored) > 0)
+  }
 
   seed = @seeds_dropped
   @seeds_dropped += 1
@@ -175,61 +161,29 @@ pub fn System.drop_seed(edit self, orbit: Orbit, is_anchored: Bool = false) -> L
 
   var body = Planet.from_seed(@star, seed, orbit, is_anchored), is_anchor_lost = false
   loop {
-    invariant @planets.sum(planet => planet.mass()) + body.mass() + @disk.mass() == @starting_mass
-    invariant body.gas == 0 or body.dust() > @rules.critical_mass
-    invariant every planet in @planets { planet.gas == 0 or planet.dust() > @rules.critical_mass }
-    invariant every planet in @planets { planet.has_its_gas(@rules.critical_mass, @disk.rings) }
-    invariant every planet in @planets { planet.dust() > 0 }
-    invariant body.ice <= body.rock and every planet in @planets { planet.ice <= planet.rock }
-    invariant body.star_mass() == @star.mass
-    invariant every planet in @planets { planet.star_mass() == @star.mass }
+    // The body isn't among the planets until it has room.
+    spec bodies = @planets + [body]
+
+    invariant bodies.sum(each => each.mass()) + @disk.mass() == @starting_mass
+    invariant are_settled(@planets, @disk.rings, @rules, @star.mass)
+    invariant is_sound(body, @rules, @star.mass)
     invariant body.dust() > 0 or @disk.has_dust_at(body.orbit.radius)
-    invariant are_all_apart(@planets, @rules.spacing, @star.mass)
-    invariant every planet in @planets { has_no_dust_in(planet.reach(), @disk.rings) }
-    invariant every planet in @planets {
-      were_all_crowded(planet.collisions, @rules.spacing, @star.mass)
-    }
+    invariant adds_seed(old @planets, bodies, seed)
+    invariant if starts_round_enough { are_round_enough(bodies, @rules.max_eccentricity) }
 
-    invariant were_all_crowded(body.collisions, @rules.spacing, @star.mass)
-    invariant every number: Int {
-      times_named(@planets, number) + body.times_named(number)
-        == times_named(old @planets, number) + Int(number == seed)
-    }
+    // The claims about anchors hold of the bodies after each merger.
+    spec lost = anchors_lost(old @planets, bodies, is_anchored)
 
-    invariant every planet in @planets { only_older_anchors_absorbed_anchors(planet.collisions) }
-    invariant only_older_anchors_absorbed_anchors(body.collisions)
-    invariant every number: Int, path: Orbit {
-      times_anchored(@planets, number, path) + body.times_anchored(number, path)
-        == times_anchored(old @planets, number, path)
-          + Int(is_anchored and number == seed and path == orbit)
-    }
-
-    invariant if anchor_count(old @planets) == 0 and is_anchored {
-      is_first_anchor(@planets + [body], seed, orbit)
-    }
-
-    invariant every number: Int, path: Orbit {
-      if is_first_anchor(old @planets, number, path) {
-        is_first_anchor(@planets + [body], number, path)
-      }
-    }
-
-    spec anchors_lost =
-      anchor_count(old @planets) + Int(is_anchored) - anchor_count(@planets) - Int(body.is_anchored)
-
-    invariant anchors_lost >= 0 and is_anchor_lost == (anchors_lost > 0)
-
-    invariant if (old self).keeps_max_eccentricity()
-        and orbit.eccentricity <= @rules.max_eccentricity {
-      body.orbit.eccentricity <= @rules.max_eccentricity
-        and every planet in @planets { planet.orbit.eccentricity <= @rules.max_eccentricity }
-    }
-
+    invariant keeps_anchored_orbits(old @planets, bodies, seed, orbit, is_anchored)
+    invariant keeps_first_anchor(old @planets, bodies, seed, orbit, is_anchored)
+    invariant lost >= 0 and is_anchor_lost == (lost > 0)
     decreases @planets.size
 
+    // Each pass sweeps, and then either merges or stops.
     body.sweep(edit @disk, @rules.critical_mass)
     at = nearest_crowding(@planets, body, @rules.spacing, @star.mass) else break
     if body.is_anchored and @planets[at].is_anchored { is_anchor_lost = true }
+    proof merger_keeps_anchors(@planets, body, at, seed)
     body = merge(body, @planets.remove(at), seed)
   }
 
@@ -243,7 +197,7 @@ pub fn System.drop_seed(edit self, orbit: Orbit, is_anchored: Bool = false) -> L
 pub fn System.drop_random_seed(edit self, edit rng: Rng) -> Landing {
   claim @seeds_dropped == old @seeds_dropped + Int(not @disk.rings.is_empty())
   claim if not @disk.rings.is_empty() { System.drop_seed called }
-  claim (result is :anchor_lost) == (anchor_count(@planets) < anchor_count(old @planets))
+  claim (result is :anchor_lost) == (anchors_lost(old @planets, @planets, is_anchored: false) > 0)
   claim before System.drop_seed(system, orbit, is_anchored) {
     not is_anchored
       and orbit.eccentricity <= system.rules.max_eccentricity
@@ -295,36 +249,21 @@ fn nearest_crowding(
 
 // No planet's orbit is more eccentric than a random seed's can be.
 pub spec fn System.keeps_max_eccentricity(self) -> Bool {
-  every planet in @planets { planet.orbit.eccentricity <= @rules.max_eccentricity }
+  are_round_enough(@planets, @rules.max_eccentricity)
 }
 
-spec fn only_older_anchors_absorbed_anchors(collisions: [Collision]) -> Bool {
-  every each in collisions {
-    if each.absorbed.is_anchored {
-      each.survivor.is_anchored and each.survivor.seed <= each.absorbed.seed
-    }
+spec fn are_round_enough(planets: [Planet], most: Int) -> Bool {
+  every planet in planets { planet.orbit.eccentricity <= most }
+}
+
+// This seed is named once more than it was, and every other seed as often as it was.
+spec fn adds_seed(before: [Planet], after: [Planet], seed: Int) -> Bool {
+  every number: Int {
+    times_named(after, number) == times_named(before, number) + Int(number == seed)
   }
 }
-
-// This seed has an anchored planet on this orbit, and every other anchored planet is younger.
-spec fn is_first_anchor(planets: [Planet], seed: Int, orbit: Orbit) -> Bool {
-  planets.any(planet => planet.is_anchored and planet.seed == seed)
-    and every planet in planets { yields_to_anchor(planet, seed, orbit) }
-}
-
-// The planet is ordinary, or is younger than this seed, or is this seed on this orbit.
-spec fn yields_to_anchor(planet: Planet, seed: Int, orbit: Orbit) -> Bool {
-  not planet.is_anchored or planet.seed > seed or (planet.seed == seed and planet.orbit == orbit)
-}
-
-spec fn anchor_count(planets: [Planet]) -> Int { planets.count(planet => planet.is_anchored) }
 
 // How many planets grew from this seed, plus how many recorded collisions absorbed it.
 spec fn times_named(planets: [Planet], seed: Int) -> Int {
   planets.sum(planet => planet.times_named(seed))
-}
-
-// The same, counting only the bodies that are anchored on this orbit.
-spec fn times_anchored(planets: [Planet], seed: Int, orbit: Orbit) -> Int {
-  planets.sum(planet => planet.times_anchored(seed, orbit))
 }

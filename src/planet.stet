@@ -1,4 +1,5 @@
 // A body that grows from a seed by sweeping the disk.
+import ./anchors { only_older_anchors_absorbed_anchors }
 import ./disk {
   Band, DustDisk, Ring, dust_beyond, has_gained_nothing, has_no_dust_in, has_no_gas_in, touches,
 }
@@ -36,6 +37,7 @@ pub type Planet {
   pub readonly collisions: List<Collision> = [],
 }
   claim @rock + @ice + @gas <= max_mass
+  claim only_older_anchors_absorbed_anchors(@collisions)
 
 // A seed has no mass of its own, so all that a planet has came from the disk.
 internal fn Planet.from_seed(
