@@ -232,8 +232,7 @@ spec fn Body.is_anchored_as(self, seed: Int, orbit: Orbit) -> Bool {
   @is_anchored and @seed == seed and @orbit == orbit
 }
 
-// Joins two planets. An anchored one survives an ordinary one or a younger anchored one, and stays
-// on its orbit. Of two ordinary ones the heavier survives, or the older if they weigh the same.
+// Joins two planets into one, which has all that both had, and the survivor's seed and anchor.
 internal fn merge(take a: Planet, take b: Planet, during_seed: Int) -> Planet {
   proved require 0 < a.mass() + b.mass() <= max_mass
   claim result.rock == old a.rock + old b.rock and result.ice == old a.ice + old b.ice
@@ -264,31 +263,41 @@ internal fn merge(take a: Planet, take b: Planet, during_seed: Int) -> Planet {
     old a.collisions + old b.collisions,
   )
 
-  a_survives = if a.is_anchored != b.is_anchored {
-    a.is_anchored
-  } else if a.is_anchored {
-    a.seed < b.seed
-  } else {
-    a.mass() > b.mass() or (a.mass() == b.mass() and a.seed < b.seed)
-  }
-
-  (survivor, absorbed) = if a_survives { (a.body(), b.body()) } else { (b.body(), a.body()) }
-
-  var collisions = a.collisions + b.collisions
-  collisions.sort_by(collision => collision.during_seed)
+  (survivor, absorbed) = if a.outranks(b) { (a.body(), b.body()) } else { (b.body(), a.body()) }
+  var collisions = joined_history(a.collisions, b.collisions)
   collisions.push(Collision { during_seed, survivor, absorbed })
   Planet {
     star: a.star,
     seed: survivor.seed,
-    orbit: if survivor.is_anchored {
-      survivor.orbit
-    } else {
-      a.orbit.merged(a.mass(), b.orbit, b.mass())
-    },
+    orbit: orbit_after(survivor, absorbed),
     is_anchored: survivor.is_anchored,
     rock: a.rock + b.rock,
     ice: a.ice + b.ice,
     gas: a.gas + b.gas,
     collisions,
   }
+}
+
+// Whether this is the one that survives a merger. An anchored planet outranks an ordinary one, and
+// of two ordinary ones the heavier does. Otherwise it's the older.
+fn Planet.outranks(self, other: Planet) -> Bool {
+  if @is_anchored != other.is_anchored { return @is_anchored }
+  if not @is_anchored and @mass() != other.mass() { return @mass() > other.mass() }
+  @seed < other.seed
+}
+
+// An anchored survivor stays on its orbit, and an ordinary one moves to the mean of the two.
+fn orbit_after(survivor: Body, absorbed: Body) -> Orbit {
+  require survivor.mass + absorbed.mass > 0
+
+  if survivor.is_anchored { return survivor.orbit }
+  survivor.orbit.merged(survivor.mass, absorbed.orbit, absorbed.mass)
+}
+
+// Lists the collisions oldest first. Those of one drop all involve the body that was growing, so
+// they're in just one of the two histories, in order. The sort is stable, so they stay that way.
+fn joined_history(take a: List<Collision>, take b: List<Collision>) -> List<Collision> {
+  var collisions = a + b
+  collisions.sort_by(collision => collision.during_seed)
+  collisions
 }

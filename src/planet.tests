@@ -107,6 +107,14 @@ test "a merged planet keeps both histories, oldest first" {
     == [(1, 0, 1), (3, 2, 3), (4, 0, 4), (5, 0, 2)]
 }
 
+test "the collisions of one drop stay in order, whichever history they're in" {
+  first = merge(merge(rocky(5, 9), rocky(3, 1), 5), rocky(1, 1), 5)
+  second = merge(rocky(0, 5), rocky(2, 1), 2)
+  merged = if each(true, false) { merge(first, second, 6) } else { merge(second, first, 6) }
+  expect merged.collisions.map(each => (each.during_seed, each.absorbed.seed))
+    == [(2, 2), (5, 3), (5, 1), (6, 0)]
+}
+
 test "our own planets get the kinds that they're known by" {
   expect kind_of(55_000, 0, 0) == :rocky                             // Mercury
   expect kind_of(earth, 200, 1) == :rocky                            // Earth
