@@ -1,5 +1,6 @@
 // Spreads dust and gas over rings, from a short description of a disk.
 import ./disk { DustDisk, Ring }
+import ./shares { share_out }
 import ./star { Star }
 import ./units { Distance, Mass, au, earth, max_distance, max_mass }
 
@@ -179,80 +180,6 @@ fn density(relative: F64, falloff: F64) -> F64 {
   }
 
   power
-}
-
-// Divides a total in proportion to the weights. It rounds the running total and not each share, so
-// the errors don't pile up.
-fn share_out(total: Mass, weights: [F64]) -> List<Mass> {
-  proved require weights.size <= max_distance
-  proved require every weight in weights { 0.0 <= weight <= 7e24 }
-  proved require any weight in weights { weight >= 1.0 }
-  claim result.size == weights.size and result.sum() == total
-
-  so_far = running_totals(weights)
-  whole = so_far[so_far.size - 1]
-  var shares = List<Mass>(), given = 0
-  for at in 0..weights.size - 1 {
-    invariant shares.size == at and shares.sum() == given and 0 <= given <= total
-    invariant given == if at == 0 { 0 } else { portion(total, so_far[at - 1] / whole) }
-
-    due = portion(total, so_far[at] / whole)
-    prove if at > 0 { given <= due } by {
-      portion_grows(total, so_far[at - 1] / whole, so_far[at] / whole)
-    }
-
-    shares.push(due - given)
-    given = due
-  }
-
-  shares.push(total - given)
-  shares
-}
-
-fn running_totals(weights: [F64]) -> List<F64> {
-  proved require weights.size <= max_distance
-  proved require every weight in weights { 0.0 <= weight <= 7e24 }
-  claim result.size == weights.size
-  claim every i, total in result {
-    weights[i] <= total <= 1e38 and every j in 0..i { result[j] <= total }
-  }
-
-  var totals = List<F64>(), sum = 0.0
-  for at, weight in weights {
-    invariant totals.size == at and 0.0 <= sum <= F64(at) * 1e25
-    invariant every i, total in totals {
-      weights[i] <= total <= sum and every j in 0..i { totals[j] <= total }
-    }
-
-    sum += weight
-    totals.push(sum)
-  }
-
-  totals
-}
-
-// The nearest whole number to this fraction of the total.
-fn portion(total: Mass, fraction: F64) -> Mass {
-  proved require 0.0 <= fraction <= 1.0
-  claim result <= total and F64(result) == (fraction * F64(total)).round()
-
-  nearest(fraction * F64(total), total) else never
-}
-
-// The prover needs these claims of the rounding on its own.
-fn nearest(exact: F64, most: Mass) -> Mass? {
-  claim if 0.0 <= exact <= F64(most) { result is not none }
-  claim if result is some(whole) { whole <= most and F64(whole) == exact.round() }
-
-  exact.round().to_int(0, most)
-}
-
-proof fn portion_grows(total: Mass, less: F64, more: F64) {
-  require 0.0 <= less <= more <= 1.0
-  claim portion(total, less) <= portion(total, more)
-
-  prove less * F64(total) <= more * F64(total)
-  prove (less * F64(total)).round() <= (more * F64(total)).round()
 }
 
 spec fn are_rising(edges: [Distance]) -> Bool {
