@@ -1,4 +1,7 @@
 // Spreads dust and gas over rings, from a short description of a disk.
+
+part typical_disk
+
 import ./disk { DustDisk, Ring }
 import ./shares { share_out }
 import ./star { Star }
@@ -30,52 +33,6 @@ pub ProfileError is Shown {
       :bad_falloff(falloff) => "a profile's falloff must be finite, not {falloff}"
     }
   }
-}
-
-// A disk like the one that made our planets. Its size goes with the star's mass, and its mass with
-// the cube root of that. If it were in proportion, small stars would never have a giant, and one
-// giant would swallow most of every large star's disk.
-pub fn Profile.typical(star: Star) -> Profile {
-  claim result.outer - result.inner >= result.ring_count and result.dust + result.gas <= max_mass
-  claim result.falloff.is_finite()
-  claim never panics except [cube_root]
-
-  mass_factor = cube_root(star.suns())
-  Profile {
-    inner: typical_inner_edge(star),
-    // The smallest stars would otherwise leave no room for the rings.
-    outer: max(scaled(45 * au, star.suns()), 2 * default_ring_count),
-    dust: scaled(55 * earth, mass_factor),
-    gas: scaled(2000 * earth, mass_factor),
-  }
-}
-
-// A dim star's disk starts nearer than its mass would say, so that it takes in the temperate
-// orbits, which start at 0.756 AU times the square root of the brightness. A dark star has none.
-fn typical_inner_edge(star: Star) -> Distance {
-  by_mass = scaled(au * 3 / 10, star.suns())
-  light = star.brightness.sqrt()
-  is_dim = star.brightness > 0.0 and F64(au * 3 / 4) * light < F64(by_mass)
-  max(if is_dim { scaled(au * 3 / 4, light) } else { by_mass }, 1)
-}
-
-// The result is small enough to be either a mass or a distance.
-fn scaled(amount: Int, factor: F64) -> Int {
-  require 0.0 <= F64(amount) * factor <= 2e11
-  claim 0 <= result <= max_distance
-  claim (F64(result) - F64(amount) * factor).abs() <= 0.6
-
-  (F64(amount) * factor).round().to_int(0, max_distance) else never
-}
-
-// The prover can't follow `cbrt`, so this checks the one thing that's needed of it.
-fn cube_root(suns: F64) -> F64 {
-  require 0.0 <= suns <= 3004.0
-  claim 0.0 <= result <= 15.0
-
-  root = suns.cbrt()
-  if not (0.0 <= root <= 15.0) { panic("the cube root of 0 to 3,004 is from 0 to 15") }
-  root
 }
 
 // Makes the disk. Each ring is wider than the last by the same factor, and beyond the star's frost
