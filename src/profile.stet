@@ -57,10 +57,18 @@ pub fn Profile.spread(self, star: Star) -> DustDisk fails ProfileError {
   if not @falloff.is_finite() { fail :bad_falloff(@falloff) }
 
   edges = ring_edges(@inner, @outer, @ring_count)
-  gas_weights = List.filled_by(@ring_count, at => @weight(edges[at], edges[at + 1]))
-  prove every weight in gas_weights { 0.0 <= weight <= 3e24 }
+
+  // If this were a closure, `stet prove` would wrongly say that `density` needs no exception above.
   spec densest = if @falloff >= 0.0 { 0 } else { @ring_count - 1 }
-  prove gas_weights[densest] >= 1.0
+  var gas_weights = List<F64>()
+  gas_weights.reserve(@ring_count)
+  for at in 0..@ring_count {
+    invariant gas_weights.size == at and every weight in gas_weights { 0.0 <= weight <= 3e24 }
+    invariant if at > densest { gas_weights[densest] >= 1.0 }
+
+    gas_weights.push(@weight(edges[at], edges[at + 1]))
+  }
+
   dust_weights = List.filled_by(@ring_count, at => dust_weight(gas_weights[at], edges[at], star))
 
   prove dust_weights[densest] >= 1.0
