@@ -11,7 +11,7 @@ pub data Belt { inner: Distance, outer: Distance, dust: Mass }
 pub data Band { inner: Int, outer: Int }
 
 // Dust that was gathered from inside the frost line, and from beyond it.
-pub data Haul { warm: Mass, cold: Mass }
+pub data Haul { inside: Mass, beyond: Mass }
 
 pub type DustDisk {
   pub readonly rings: List<Ring>,
@@ -96,33 +96,33 @@ pub fn DustDisk.belts(self) -> List<Belt> {
 
 // Empties the dust from each ring that the band touches.
 internal fn DustDisk.take_dust(edit self, band: Band, frost_line: Int) -> Haul {
-  claim @dust + result.warm + result.cold == old @dust
-  claim dust_beyond(frost_line, @rings) + result.cold == dust_beyond(frost_line, old @rings)
+  claim @dust + result.inside + result.beyond == old @dust
+  claim dust_beyond(frost_line, @rings) + result.beyond == dust_beyond(frost_line, old @rings)
   claim @gas == old @gas
   claim @rings.size == old @rings.size
   claim every at, ring in old @rings {
     @rings[at] == if touches(band, ring) { Ring { ..ring, dust: 0 } } else { ring }
   }
 
-  var warm = 0, cold = 0
+  var inside = 0, beyond = 0
   (first, end) = @touched_by(band)
   for at in first..end {
     // What has left the rings is in the haul, and the disk's total still counts it.
-    invariant @rings.sum(ring => ring.dust) + warm + cold == @dust
-    invariant dust_beyond(frost_line, @rings) + cold == dust_beyond(frost_line, old @rings)
+    invariant @rings.sum(ring => ring.dust) + inside + beyond == @dust
+    invariant dust_beyond(frost_line, @rings) + beyond == dust_beyond(frost_line, old @rings)
 
-    beyond = @rings[at].cold_dust(frost_line)
-    cold += beyond
-    warm += @rings[at].dust - beyond
+    part_beyond = @rings[at].dust_beyond_frost_line(frost_line)
+    beyond += part_beyond
+    inside += @rings[at].dust - part_beyond
     @rings[at].dust = 0
   }
 
-  @dust -= warm + cold
-  Haul { warm, cold }
+  @dust -= inside + beyond
+  Haul { inside, beyond }
 }
 
 // The part of a ring's dust that counts as beyond the frost line.
-fn Ring.cold_dust(self, frost_line: Int) -> Mass {
+fn Ring.dust_beyond_frost_line(self, frost_line: Int) -> Mass {
   claim result <= @dust
 
   if @inner >= frost_line { return @dust }

@@ -38,27 +38,27 @@ test "a disk's refusal says what's wrong, and names a ring's width before its pl
 
 test "a band takes the dust of the rings that it touches, and no others" {
   var disk = four_rings()
-  expect disk.take_dust(Band { inner: 20, outer: 30 }, 99) == Haul { warm: 22, cold: 0 }
+  expect disk.take_dust(Band { inner: 20, outer: 30 }, 99) == Haul { inside: 22, beyond: 0 }
   expect disk.rings.map(each => each.dust) == [11, 0, 0, 11]
-  expect disk.take_dust(Band { inner: 40, outer: 49 }, 99) == Haul { warm: 0, cold: 0 }
+  expect disk.take_dust(Band { inner: 40, outer: 49 }, 99) == Haul { inside: 0, beyond: 0 }
   expect disk.gas == 400
 }
 
-test "a ring's dust is cold if the ring starts at or beyond the frost line" {
+test "all a ring's dust is beyond the frost line if the ring starts at or beyond it" {
   var disk = four_rings()
-  expect disk.take_dust(Band { inner: 0, outer: 99 }, 30) == Haul { warm: 22, cold: 22 }
+  expect disk.take_dust(Band { inner: 0, outer: 99 }, 30) == Haul { inside: 22, beyond: 22 }
 }
 
-test "a ring that crosses the frost line is shared by its width, and the cold part rounds down" {
-  (line, warm, cold) = each((21, 13, 31), (25, 17, 27), (29, 21, 23))
+test "a ring that crosses the frost line is shared by its width, and the part beyond rounds down" {
+  (line, inside, beyond) = each((21, 13, 31), (25, 17, 27), (29, 21, 23))
   var disk = four_rings()
-  expect disk.take_dust(Band { inner: 0, outer: 99 }, line) == Haul { warm, cold }
+  expect disk.take_dust(Band { inner: 0, outer: 99 }, line) == Haul { inside, beyond }
 }
 
 test "the heaviest and widest ring is shared exactly" {
   var disk = DustDisk([ring(1, max_distance, max_mass)])
   expect disk.take_dust(Band { inner: 1, outer: 1 }, 2)
-    == Haul { warm: 1001, cold: max_mass - 1001 }
+    == Haul { inside: 1001, beyond: max_mass - 1001 }
 }
 
 test "gas is taken up to a limit" {

@@ -158,10 +158,12 @@ internal fn Planet.sweep(edit self, edit disk: DustDisk, critical_mass: Mass) {
   claim @seed == old @seed and @orbit == old @orbit and @collisions == old @collisions
   claim @is_anchored == old @is_anchored
 
-  var cold = 0
+  // The dust that this sweep has taken from beyond the frost line.
+  var beyond = 0
   loop {
-    invariant cold == dust_beyond(frost_line, old disk.rings) - dust_beyond(frost_line, disk.rings)
-    invariant 0 <= cold <= old disk.dust - disk.dust and @ice == old @ice + cold / 2
+    invariant beyond
+      == dust_beyond(frost_line, old disk.rings) - dust_beyond(frost_line, disk.rings)
+    invariant 0 <= beyond <= old disk.dust - disk.dust and @ice == old @ice + beyond / 2
     invariant @dust() + disk.dust == (old self).dust() + old disk.dust
       and disk.dust <= old disk.dust
     invariant @gas + disk.gas == old @gas + old disk.gas and disk.gas <= old disk.gas
@@ -183,10 +185,10 @@ internal fn Planet.sweep(edit self, edit disk: DustDisk, critical_mass: Mass) {
     haul = disk.take_dust(band, @star.whole_frost_line())
 
     // It's the running total that's halved, so that odd units don't all become rock.
-    ice = (cold + haul.cold) / 2 - cold / 2
-    cold += haul.cold
+    ice = (beyond + haul.beyond) / 2 - beyond / 2
+    beyond += haul.beyond
     @ice += ice
-    @rock += haul.warm + haul.cold - ice
+    @rock += haul.inside + haul.beyond - ice
     @gather_gas(edit disk, band, critical_mass)
     if @mass() == mass_before { return }
   }

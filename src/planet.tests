@@ -41,7 +41,7 @@ test "the reach widens as the body grows, until it finds nothing new" {
   expect disk.rings.map(each => each.dust) == [0, 0, 0, earth]
 }
 
-test "half of a sweep's cold dust is ice, over all its passes, and an odd unit is rock" {
+test "half the dust from beyond the frost line is ice, over all passes, and an odd unit is rock" {
   // The last ring is reached on the second pass.
   (last, rock, ice) = each((1, 500_001, 500_001), (2, 500_002, 500_001))
   var disk = DustDisk([ring(au, au + 1000, earth + 1), ring(1_120_000, 1_121_000, last)])

@@ -69,7 +69,9 @@ pub fn Profile.spread(self, star: Star) -> DustDisk fails ProfileError {
     gas_weights.push(@weight(edges[at], edges[at + 1]))
   }
 
-  dust_weights = List.filled_by(@ring_count, at => dust_weight(gas_weights[at], edges[at], star))
+  frost_line = star.whole_frost_line()
+  dust_weights =
+    List.filled_by(@ring_count, at => dust_weight(gas_weights[at], edges[at], frost_line))
 
   prove dust_weights[densest] >= 1.0
   dust = share_out(@dust, dust_weights)
@@ -119,12 +121,12 @@ fn Profile.weight(self, inner: Distance, outer: Distance) -> F64 {
   area * density(relative, @falloff)
 }
 
-fn dust_weight(gas_weight: F64, inner: Distance, star: Star) -> F64 {
+fn dust_weight(gas_weight: F64, inner: Distance, frost_line: Int) -> F64 {
   proved require 0.0 <= gas_weight <= 3e24
   claim 0.0 <= result <= 7e24
   claim if gas_weight >= 1.0 { result >= 1.0 }
 
-  if F64(inner) >= star.frost_line() { 2.0 * gas_weight } else { gas_weight }
+  if inner >= frost_line { 2.0 * gas_weight } else { gas_weight }
 }
 
 // The density at a multiple of the densest ring's distance. The prover can't follow `pow`, so this

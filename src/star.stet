@@ -40,8 +40,8 @@ pub fn Star.suns(self) -> F64 {
 // The distance, in whole units, from which dust is partly ice.
 pub fn Star.frost_line(self) -> F64 { solar_frost_line * F64(au) * @brightness.sqrt() }
 
-// The frost line, rounded up to a whole unit. No ring ends past max_distance, so a line that's
-// farther out is given as that.
+// The first whole distance that's at or beyond the frost line. Profiles and sweeps both judge rings
+// by this. No ring ends past max_distance, so a line that's farther out is given as that.
 internal fn Star.whole_frost_line(self) -> Int {
   @frost_line().ceil().to_int_clamped(0, max_distance)
 }

@@ -35,6 +35,14 @@ test "the whole frost line is rounded up, and no ring reaches past a blinding st
   expect Star(1.0, brightness).whole_frost_line() == line
 }
 
+// No ring starts at max_distance, since it has to end farther out.
+test "both frost lines agree about where any ring starts" (brightness: F64, inner: Distance) {
+  star = Star(1.0, brightness) catch _ { return }
+  line = star.whole_frost_line()
+  start = each(line - 1, line, inner).clamp(1, max_distance - 1)
+  expect (start >= line) == (F64(start) >= star.frost_line())
+}
+
 test "impossible stars are refused" {
   expect Star(each(0.0, -1.0, 1e-13, 3004.0, F64.nan(), F64.infinity()), 1.0) fails :bad_mass(_)
   expect Star(1.0, each(-0.1, F64.nan(), F64.infinity())) fails :bad_brightness(_)

@@ -72,14 +72,14 @@ fn Model.drop(edit self, orbit: Orbit, is_anchored: Bool = false) -> Landing {
 
 // All the dust is gathered as rock, and then half of what came from beyond the frost line is ice.
 fn Model.sweep(edit self, edit world: World) {
-  before = @cold_dust()
+  before = @dust_beyond_frost_line()
   while @gather(edit world) {}
-  ice = (before - @cold_dust()) / 2
+  ice = (before - @dust_beyond_frost_line()) / 2
   world.rock -= ice
   world.ice += ice
 }
 
-fn Model.cold_dust(self) -> Int {
+fn Model.dust_beyond_frost_line(self) -> Int {
   line = (2.7e6 * @star.brightness.sqrt()).ceil().to_int() else panic("a frost line that fits")
   @rings.sum(ring => {
     width_beyond = max(ring.outer, line) - max(ring.inner, line)
