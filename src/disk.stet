@@ -1,14 +1,11 @@
 // The rings of dust and gas around a young star.
-import ./units { Distance, Mass, max_mass }
+import ./units { Band, Distance, Mass, max_mass }
 
 // A ring covers the distances from `inner` up to, but not including, `outer`.
 pub data Ring { inner: Distance, outer: Distance, dust: Mass, gas: Mass }
 
 // A run of rings that still have dust, with no gap between them.
 pub data Belt { inner: Distance, outer: Distance, dust: Mass }
-
-// A range of distances in whole units, including both ends.
-pub data Band { inner: Int, outer: Int }
 
 // Dust that was gathered from inside the frost line, and from beyond it.
 pub data Haul { inside: Mass, beyond: Mass }

@@ -2,7 +2,7 @@
 import random { Rng }
 import ./anchors { anchors_lost, keeps_anchored_orbits, keeps_first_anchor, merger_keeps_anchors }
 import ./disk { Belt, DustDisk, Ring, are_belts_of, has_gained_nothing, has_no_dust_in }
-import ./limits { hold_is_within_reach, hold_of, is_hold, is_roche_limit }
+import ./moon_limits { hold_is_within_reach, hold_of, is_hold, is_roche_limit }
 import ./orbit { Eccentricity, Orbit }
 import ./planet { Planet, merge }
 import ./satellites { Satellites, divide }

@@ -1,6 +1,5 @@
 // The size and shape of an orbit. All orbits lie in the disk's plane.
-import ./disk { Band }
-import ./units { Distance, Mass, max_distance }
+import ./units { Band, Distance, Mass, max_distance }
 
 // In thousandths, where 0 is a circle.
 pub type Eccentricity = Int where 0 <= it < 1000

@@ -1,11 +1,11 @@
 // A body that grows from a seed by sweeping the disk.
 import ./anchors { only_older_anchors_absorbed_anchors }
 import ./disk {
-  Band, DustDisk, Ring, dust_beyond, has_gained_nothing, has_no_dust_in, has_no_gas_in, touches,
+  DustDisk, Ring, dust_beyond, has_gained_nothing, has_no_dust_in, has_no_gas_in, touches,
 }
 import ./orbit { Orbit }
 import ./star { Star, StarMass }
-import ./units { Distance, Mass, earth, max_distance, max_mass }
+import ./units { Band, Distance, Mass, earth, max_distance, max_mass }
 
 // Dust has slightly eccentric orbits of its own, so even a seed with no mass meets the dust that's
 // within this fraction of its distance.

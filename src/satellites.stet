@@ -1,5 +1,5 @@
 // Divides a planet's own matter among its globe, its moons and its ring.
-import ./limits { is_roche_limit, roche_limit_of }
+import ./moon_limits { is_roche_limit, roche_limit_of }
 import ./planet { Planet }
 import ./star { orbital_years }
 import ./units { Distance, Mass, max_distance }

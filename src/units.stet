@@ -1,4 +1,5 @@
-// Masses and distances are whole numbers, so that sums and comparisons are exact.
+// The package's units, and its limits on masses and distances. They're whole numbers, so that sums
+// and comparisons are exact.
 
 // The Earth's mass. The unit is a millionth of it, which is about a 200 km asteroid.
 pub const earth = 1_000_000
@@ -15,6 +16,9 @@ pub const max_distance = 1_000_000 * au
 
 pub type Mass = Int where 0 <= it <= max_mass
 pub type Distance = Int where 1 <= it <= max_distance
+
+// A range of distances in whole units, including both ends.
+pub data Band { inner: Int, outer: Int }
 
 pub fn in_earths(mass: Int) -> F64 { F64(mass) / F64(earth) }
 pub fn in_au(distance: Int) -> F64 { F64(distance) / F64(au) }

@@ -16,7 +16,7 @@ test roche_limit_of {
 
 test "a cube root is exact on both sides of every cube" (root: Distance) {
   cubed = i128(root) * root * root
-  expect cube_root(cubed) == root and cube_root(cubed - 1) == root - 1
+  expect whole_cube_root(cubed) == root and whole_cube_root(cubed - 1) == root - 1
 }
 
 test "a lone planet holds a third of its Hill radius, measured at its nearest" {

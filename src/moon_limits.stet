@@ -14,7 +14,7 @@ internal fn roche_limit_of(mass: Mass) -> Distance {
   claim is_roche_limit(result, mass)
 
   cubed = earth_roche_limit * earth_roche_limit * earth_roche_limit / earth * mass
-  cube_root(cubed - 1) + 1
+  whole_cube_root(cubed - 1) + 1
 }
 
 // The farthest that the planet at this position can keep a moon, from its star and its neighbors.
@@ -46,13 +46,13 @@ fn within_hill_third(distance: Int, nearest: Distance, mass: Mass, star_mass: St
   if mass >= 81 * star_mass { return distance }
 
   cubed = (i128(nearest) * nearest * nearest).mul_div(mass, 81 * star_mass, :floor) else never
-  root = cube_root(cubed)
+  root = whole_cube_root(cubed)
   proof cube_grows(min(distance, root), root)
   min(distance, root)
 }
 
 // It's rounded down. A float's cube root could be a unit off.
-fn cube_root(cubed: i128) -> Int {
+fn whole_cube_root(cubed: i128) -> Int {
   require 0 <= cubed <= i128(max_distance) * max_distance * max_distance
   claim 0 <= result <= max_distance and cube(result) <= cubed < cube(result + 1)
 
