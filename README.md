@@ -381,6 +381,9 @@ rules that a change has to keep. Run `stet test` as you work, and .ci/run before
 | Every step of the growth, against a slow model | tests/model.tests |
 | The largest inputs | test/large.stet |
 
+The two folders are Stet's own convention: tests/ is for .tests files, and test/ is for programs,
+which run only under `stet test --scripts`.
+
 The tests share the helpers in tests/helpers.tests, and tests/soundness.tests checks any system
 against the rules. The slow model and the `spec` functions look like the code that they check. Keep
 them apart from it, or one slip would change both.

@@ -1,54 +1,72 @@
 // Grows a galaxy's worth of ordinary systems, and one from the widest and heaviest disk there can
 // be, with and without anchors. Then it asks for their moons.
-import accrete { DustDisk, Orbit, Profile, Rules, Star, System, au, earth }
-import random
+//
+// This is a program, and not a .tests file. It's in test/ because that's the folder whose programs
+// `stet test --scripts` builds and runs. The ordinary tests are in tests/ and beside the code.
+import accrete { DustDisk, Mass, Orbit, Profile, Rules, Star, System, au, earth }
+import random { Rng }
 
 fn main() {
   star = Star(1.0, 1.0)
   var rng = random.new(1)
+  grow_galaxy(star, edit rng)
+  grow_galaxy_with_moons(star, edit rng)
+  for dust in [earth, 500_000_000 * earth] {
+    grow_widest(star, dust, edit rng)
+    grow_anchored(star, widest_disk(star, dust))
+  }
+}
 
-  started = Clock.monotonic()
+fn grow_galaxy(star: Star, edit rng: Rng) {
+  begun = Clock.monotonic()
   typical = Profile.typical(star).spread(star)
   var planets = 0
   for _ in 0..20_000 {
     planets += accrete.grow(star, typical, edit rng).planets.size
   }
 
-  Console.print("20,000 systems have {planets} planets, and took {Clock.monotonic() - started}")
+  Console.print("20,000 systems have {planets} planets, and took {Clock.monotonic() - begun}")
   if planets < 20_000 { panic("too few planets") }
+}
 
-  moons_started = Clock.monotonic()
+fn grow_galaxy_with_moons(star: Star, edit rng: Rng) {
+  begun = Clock.monotonic()
+  typical = Profile.typical(star).spread(star)
   var moons = 0
   for _ in 0..20_000 { moons += count_moons(accrete.grow(star, typical, edit rng)) }
-  Console.print("20,000 more have {moons} moons, and took {Clock.monotonic() - moons_started}")
+  Console.print("20,000 more have {moons} moons, and took {Clock.monotonic() - begun}")
   if moons < 20_000 { panic("too few moons") }
+}
 
-  for dust in [earth, 500_000_000 * earth] {
-    begun = Clock.monotonic()
-    profile = Profile {
-      inner: 1,
-      outer: 1_000_000 * au,
-      dust,
-      gas: dust,
-      falloff: 2.0,
-      ring_count: 1_000_000,
-    }
-
-    rules = Rules { spacing: :gap(1), seeds: 1_000_000, max_eccentricity: 0 }
-    system = accrete.grow(star, profile.spread(star), edit rng, rules)
-    Console.print(
-      "A million rings and seeds gave {system.planets.size} planets in {Clock.monotonic() - begun}"
-    )
-
-    total = system.planets.sum(planet => planet.mass())
-      + system.disk.rings.sum(ring => ring.dust + ring.gas)
-    if total != 2 * dust or system.planets.is_empty() { panic("the mass wasn't swept up exactly") }
-
-    asked = Clock.monotonic()
-    Console.print("They have {count_moons(system)} moons, found in {Clock.monotonic() - asked}")
-
-    grow_anchored(star, profile.spread(star))
+// A million rings that cover every distance, with as much gas as dust.
+fn widest_disk(star: Star, dust: Mass) -> DustDisk {
+  profile = Profile {
+    inner: 1,
+    outer: 1_000_000 * au,
+    dust,
+    gas: dust,
+    falloff: 2.0,
+    ring_count: 1_000_000,
   }
+
+  profile.spread(star)
+}
+
+// Drops a million random seeds, under the loosest spacing.
+fn grow_widest(star: Star, dust: Mass, edit rng: Rng) {
+  begun = Clock.monotonic()
+  rules = Rules { spacing: :gap(1), seeds: 1_000_000, max_eccentricity: 0 }
+  system = accrete.grow(star, widest_disk(star, dust), edit rng, rules)
+  Console.print(
+    "A million rings and seeds gave {system.planets.size} planets in {Clock.monotonic() - begun}"
+  )
+
+  total = system.planets.sum(planet => planet.mass())
+    + system.disk.rings.sum(ring => ring.dust + ring.gas)
+  if total != 2 * dust or system.planets.is_empty() { panic("the mass wasn't swept up exactly") }
+
+  asked = Clock.monotonic()
+  Console.print("They have {count_moons(system)} moons, found in {Clock.monotonic() - asked}")
 }
 
 // Drops a million seeds, of which every other one is anchored.
