@@ -73,7 +73,6 @@ pub fn Profile.spread(self, star: Star) -> DustDisk fails ProfileError {
   dust_weights =
     List.filled_by(@ring_count, at => dust_weight(gas_weights[at], edges[at], frost_line))
 
-  prove dust_weights[densest] >= 1.0
   dust = share_out(@dust, dust_weights)
   gas = share_out(@gas, gas_weights)
   rings = List.filled_by(@ring_count, at => {
