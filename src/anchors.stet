@@ -1,5 +1,6 @@
 // What's claimed of anchored planets. None of this runs, and it's `merge` that keeps an anchor in
-// place. `before` and `after` are the planets before and after `seed` takes root on `orbit`.
+// place. Where a rule takes `before` and `after`, they're the planets on either side of a drop, in
+// which `seed` took root on `orbit`.
 import ./orbit { Orbit }
 import ./planet { Collision, Planet, merge }
 import ./units { max_mass }

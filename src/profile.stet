@@ -57,9 +57,10 @@ pub fn Profile.spread(self, star: Star) -> DustDisk fails ProfileError {
   if not @falloff.is_finite() { fail :bad_falloff(@falloff) }
 
   edges = ring_edges(@inner, @outer, @ring_count)
-
-  // If this were a closure, `stet prove` would wrongly say that `density` needs no exception above.
   spec densest = if @falloff >= 0.0 { 0 } else { @ring_count - 1 }
+
+  // This is a loop because, with a closure, `stet prove` wrongly remarks that the claim above
+  // doesn't need to let `density` panic.
   var gas_weights = List<F64>()
   gas_weights.reserve(@ring_count)
   for at in 0..@ring_count {
